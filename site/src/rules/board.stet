@@ -1,0 +1,123 @@
+// The shares that have been given out. A Board can only be changed here, so no handler and no saved
+// game can break its claims.
+import ./clock { Hour, hours_in_day }
+import ./crops { Health }
+import ./puzzle { Puzzle, Share }
+import ./spelling { fits, trace_word }
+
+// `shares` has an entry for each of the puzzle's farmers, in the same order.
+pub type Board { pub readonly puzzle: Puzzle, pub readonly shares: List<Share?> }
+  claim @shares.size == @puzzle.farmers.size
+  // Every share is one of the puzzle's words, spelled clockwise from its first hour to its last.
+  claim every entry in @shares {
+    if entry is some(share) { is_on_offer(@puzzle, share) }
+  }
+  // No hour belongs to two farmers, and no word does.
+  claim every i in 0..@shares.size {
+    every j in 0..@shares.size {
+      if i != j and @shares[i] is some(a) and @shares[j] is some(b) { are_apart(a, b) }
+    }
+  }
+
+pub spec fn is_on_offer(puzzle: Puzzle, share: Share) -> Bool {
+  puzzle.words.has(share.word) and fits(puzzle.dial, share.word, share.stretch)
+}
+
+pub spec fn are_apart(a: Share, b: Share) -> Bool {
+  a.word != b.word
+    and every hour in 0..hours_in_day { not (a.stretch.covers(hour) and b.stretch.covers(hour)) }
+}
+
+// The last two cases hold the farmer who is in the way.
+pub type Refusal = not_on_offer | word_taken(by: Int) | hours_taken(by: Int)
+
+pub fn Board.new(take puzzle: Puzzle) -> Board {
+  claim result.puzzle == puzzle and every entry in result.shares { entry is none }
+
+  shares: List<Share?> = List.filled(puzzle.farmers.size, none)
+  Board { puzzle, shares }
+}
+
+// Why this farmer can't have this share. Their own share is never in the way, since it's replaced.
+pub fn Board.refusal(self, farmer: Int, share: Share) -> Refusal? {
+  claim (result is none)
+    == (is_on_offer(@puzzle, share) and every other in 0..@shares.size {
+      if other != farmer and @shares[other] is some(held) { are_apart(held, share) }
+    })
+
+  if not @puzzle.words.has(share.word) { return :not_on_offer }
+  if trace_word(@puzzle.dial, share.word, share.stretch) is none { return :not_on_offer }
+  if @holder_of(share.word) is some(holder) and holder != farmer { return :word_taken(holder) }
+
+  for other, entry in @shares {
+    if other != farmer and entry is some(held) and held.stretch.overlaps(share.stretch) {
+      return :hours_taken(other)
+    }
+  }
+
+  none
+}
+
+pub fn Board.give(edit self, farmer: Int, take share: Share) {
+  require 0 <= farmer < @shares.size
+  claim succeeds == (old @refusal(farmer, share) is none)
+  claim if fails { identical(self, old self) } else { @shares[farmer] == share }
+  claim keeps_others(old self, self, farmer)
+
+  if @refusal(farmer, share) is some(refusal) { fail refusal }
+  @shares[farmer] = share
+}
+
+pub fn Board.take_back(edit self, farmer: Int) {
+  require 0 <= farmer < @shares.size
+  claim @shares[farmer] is none
+  claim keeps_others(old self, self, farmer)
+
+  @shares[farmer] = none
+}
+
+// Nobody loses water because of a change to somebody else's share.
+spec fn keeps_others(before: Board, after: Board, farmer: Int) -> Bool {
+  after.puzzle == before.puzzle and every other in 0..before.shares.size {
+    other == farmer or after.shares[other] == before.shares[other]
+  }
+}
+
+pub fn Board.owner_of(self, hour: Hour) -> Int? {
+  claim every farmer in 0..@shares.size {
+    (result == farmer) == (@shares[farmer] is some(share) and share.stretch.covers(hour))
+  }
+
+  @shares.find_where(entry => entry is some(share) and share.stretch.covers(hour))
+}
+
+pub fn Board.holder_of(self, word: Str) -> Int? {
+  @shares.find_where(entry => entry is some(share) and share.word == word)
+}
+
+// This is none for a farmer who has no share yet.
+pub fn Board.health_of(self, farmer: Int) -> Health? {
+  share = try @shares[farmer]
+  @puzzle.farmers[farmer].crop.health_on(share.stretch)
+}
+
+pub fn Board.is_solved(self) -> Bool {
+  claim result == every i, farmer in @puzzle.farmers {
+    @shares[i] is some(share)
+      and farmer.crop.least <= share.stretch.hours() <= farmer.crop.most
+      and share.stretch.night_hours() >= farmer.crop.at_night
+  }
+
+  for farmer in 0..@shares.size {
+    if @health_of(farmer) != :thriving { return false }
+  }
+
+  true
+}
+
+pub fn Board.spare_hours(self) -> Int {
+  hours_in_day - @shares.sum(entry => entry?.stretch.hours() else 0)
+}
+
+// The player's score.
+pub fn Board.letters(self) -> Int { @shares.sum(entry => entry?.word.size else 0) }
