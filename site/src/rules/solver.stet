@@ -1,0 +1,72 @@
+// Finds every way to water a village. The best score, the hints and new puzzles all rest on this.
+import ./board { are_apart, is_on_offer }
+import ./crops { Crop }
+import ./puzzle { Puzzle, Share }
+import ./spelling { stretches_for }
+
+// Whether `plan` gives the first `count` farmers shares that the board allows and their crops like.
+spec fn waters(puzzle: Puzzle, plan: [Share], count: Int) -> Bool {
+  plan.size == count
+    and every i in 0..count { suits(puzzle, puzzle.farmers[i].crop, plan[i]) }
+    and every i in 0..count {
+      every earlier in 0..i { are_apart(plan[earlier], plan[i]) }
+    }
+}
+
+spec fn suits(puzzle: Puzzle, crop: Crop, share: Share) -> Bool {
+  is_on_offer(puzzle, share) and crop.health_on(share.stretch) == :thriving
+}
+
+// Each solution has a share for each farmer, in the farmers' order.
+pub fn solutions(puzzle: Puzzle) -> List<List<Share>> {
+  claim every plan: List<Share> {
+    result.has(plan) == waters(puzzle, plan, puzzle.farmers.size)
+  }
+
+  offers = all_offers(puzzle)
+  var plans: List<List<Share>> = [[]]
+  for count, farmer in puzzle.farmers {
+    invariant every plan: List<Share> { plans.has(plan) == waters(puzzle, plan, count) }
+
+    suitable = offers.filter(share => farmer.crop.health_on(share.stretch) == :thriving)
+    plans = extended(plans, suitable)
+  }
+
+  plans
+}
+
+fn all_offers(puzzle: Puzzle) -> List<Share> {
+  claim every share: Share { result.has(share) == is_on_offer(puzzle, share) }
+
+  puzzle.words.flat_map(word => stretches_for(puzzle.dial, word)
+    .map(stretch => Share { word, stretch }))
+}
+
+// Every way to add one of `shares` to one of `plans`.
+fn extended(plans: [List<Share>], shares: [Share]) -> List<List<Share>> {
+  claim every plan: List<Share> {
+    result.has(plan)
+      == (plan.size > 0
+        and plans.has(plan[..plan.size - 1])
+        and shares.has(plan[plan.size - 1])
+        and has_room(plan[..plan.size - 1], plan[plan.size - 1]))
+  }
+
+  plans.flat_map(plan => shares.filter(share => has_room(plan, share)).map(share => plan + [share]))
+}
+
+fn has_room(plan: [Share], share: Share) -> Bool {
+  claim result == every held in plan { are_apart(held, share) }
+
+  plan.all(held => held.word != share.word and not held.stretch.overlaps(share.stretch))
+}
+
+pub fn letters_in(plan: [Share]) -> Int { plan.sum(share => share.word.size) }
+
+// The highest score that any of these solutions has, or 0 if there are none.
+pub fn most_letters(plans: [List<Share>]) -> Int {
+  claim every plan in plans { letters_in(plan) <= result }
+  claim plans.is_empty() or any plan in plans { letters_in(plan) == result }
+
+  plans.map(plan => letters_in(plan)).max() else 0
+}
