@@ -1,0 +1,35 @@
+.dial {
+  display: block;
+  width: 100%;
+  font-family: var(--font-heading);
+  text-anchor: middle;
+  user-select: none;
+}
+
+text { dominant-baseline: central }
+
+.stone { fill: var(--stone); stroke: var(--stone-edge); stroke-width: 3 }
+.channel { fill: none; stroke: var(--stone-edge); stroke-width: 28; opacity: 0.4 }
+
+.tile { --face: #fff8e7; --ink: #40301c }
+.tile.night { --face: #282d5c; --ink: #f3ecd0 }
+.tile path { fill: var(--face); stroke: var(--stone); stroke-width: 2.5; transition: fill 0.25s }
+.tile text { fill: var(--ink) }
+.letter { font-size: 29px; font-weight: 700 }
+.numeral { font: 14px var(--font-sans); opacity: 0.8 }
+
+.water { fill: var(--water); stroke: var(--stone); stroke-width: 7 }
+.pool text { fill: white }
+.figure { font-size: 38px; font-weight: 700 }
+.caption { font: 15px var(--font-sans) }
+.ripple { fill: none; stroke: white; stroke-width: 2; opacity: 0 }
+
+@media (prefers-reduced-motion: no-preference) {
+  .ripple { animation: ripple 5s ease-out infinite }
+  .ripple.late { animation-delay: 2.5s }
+}
+
+@keyframes ripple {
+  from { scale: 0.1; opacity: 0.4 }
+  to { scale: 1; opacity: 0 }
+}
