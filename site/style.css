@@ -10,7 +10,20 @@
   --paper: light-dark(#fffaf0, #25263c);
   --stone: light-dark(#e6d2ab, #565068);
   --stone-edge: light-dark(#bfa271, #37344b);
+  --tablet: light-dark(#fffdf8, #31324c);
   --water: #177585;
+  --good: light-dark(#256b2c, #8fd694);
+  --bad: light-dark(#a5381d, #ffab91);
 }
 
-body { background: var(--sand) }
+html, body { background: var(--sand) }
+
+/* Each farmer has a color: --own is a fill for white text, and --own-text is for text on the page. */
+.color-0 { --own: #b9472c; --own-text: light-dark(#b03f25, #ff9f85) }
+.color-1 { --own: #1f6fae; --own-text: light-dark(#1c66a1, #86c5f7) }
+.color-2 { --own: #447c2f; --own-text: light-dark(#3b7127, #a2d88b) }
+.color-3 { --own: #8c4a9f; --own-text: light-dark(#854397, #dca8ec) }
+.color-4 { --own: #9c6600; --own-text: light-dark(#8c5b00, #f0c264) }
+
+.panel { padding: 14px 16px 16px; border: 1px solid var(--stone); border-radius: 14px; background: var(--paper) }
+.panel h2 { margin: 0 0 10px; font-size: 1.15rem }

@@ -1,0 +1,21 @@
+.page { max-width: 1500px; margin: 0 auto; padding: 0 24px 24px }
+
+header { display: flex; align-items: center; gap: 4px; height: 56px }
+h1 { margin: 0 auto 0 0; color: var(--primary-text); font-size: 1.35rem }
+
+main {
+  display: grid;
+  grid-template:
+    "village heading choices" auto
+    "village spring choices" 1fr
+    / minmax(280px, 330px) minmax(380px, 1fr) minmax(260px, 330px);
+  gap: 10px 24px;
+}
+
+hgroup { grid-area: heading; text-align: center }
+hgroup h2 { margin: 0; font-size: 1.6rem }
+hgroup p { margin: 2px auto 0; max-width: 36rem; color: var(--muted-foreground); text-wrap: balance }
+
+.village { grid-area: village }
+.spring { grid-area: spring; justify-self: center; width: min(100%, max(100dvh - 170px, 420px)) }
+.choices { grid-area: choices; display: grid; align-content: start; gap: 10px }

@@ -1,0 +1,43 @@
+// The state of one day's game: the board, and what the player is looking at.
+import ./rules/board { Board }
+import ./rules/offers { Offer, next_in_need, offers_for }
+import ./rules/puzzle { Puzzle, Share }
+import ./rules/spelling { Word }
+
+pub helper game(puzzle: Puzzle) {
+  pub var board = Board(puzzle)
+
+  // The farmer who gets the next share, and the word whose stretches are on offer.
+  pub var farmer: Int = 0
+  pub var word: Word? = none
+
+  pub live offers: List<Offer> = if @word is some(word) {
+    offers_for(@board, @farmer, word)
+  } else {
+    []
+  }
+
+  // A word that's in hand stays there, so that it can be tried on one farmer after another.
+  pub fn choose_farmer(farmer: Int) {
+    @farmer = farmer
+    if @word is some(word) and @board.holder_of(word) is not none { @word = none }
+  }
+
+  // A word that has been given out leads to its farmer, who may move to another of its stretches.
+  pub fn choose_word(word: Word) {
+    @word = if @word == word { none } else { word }
+    if @board.holder_of(word) is some(holder) { @farmer = holder }
+  }
+
+  pub fn give(share: Share) {
+    // The list of offers already says why a stretch is refused.
+    @board.give(@farmer, share) catch _ { return }
+    @word = none
+    @farmer = next_in_need(@board, @farmer) else @farmer
+  }
+
+  pub fn take_back(farmer: Int) {
+    @board.take_back(farmer)
+    choose_farmer(farmer)
+  }
+}

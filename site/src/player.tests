@@ -1,0 +1,18 @@
+// What a player does and sees, for the page tests.
+import test_tabs { BrowserTab, css }
+
+// Picks a word and then one of its stretches, named as in "6 to 11".
+pub fn give(tab: BrowserTab, word: Str, ends: Str) {
+  tab.click(word)
+  tab.click(css(".offer .ends", text: ends))
+}
+
+pub fn offers(tab: BrowserTab) -> List<Text> { tab.texts(css(".offer")) }
+pub fn shares(tab: BrowserTab) -> List<Text> { tab.texts(css(".farmer .share, .farmer .waiting")) }
+pub fn verdicts(tab: BrowserTab) -> List<Text> { tab.texts(css(".farmer .verdict")) }
+
+pub fn chosen_farmer(tab: BrowserTab) -> Text {
+  tab.texts(css(".farmer.chosen strong")).join(" and ")
+}
+
+pub fn pool(tab: BrowserTab) -> Text { tab.texts(css(".pool text")).join(" ") }

@@ -1,0 +1,63 @@
+// The words that may be given out, and the stretches that the chosen one offers.
+import ../game { game }
+import ../rules/offers { Offer }
+import ../rules/spelling { Word }
+import ./wording { amount_text, ends_text, verdict_text }
+
+pub view Basket(play: game) {
+  <section class="panel">
+    <h2>
+      "A word for "
+      <span class="name color-{play.farmer}">{play.board.puzzle.farmers[play.farmer].name}</span>
+    </h2>
+    <div class="words" id="words" tabindex="-1">
+      for word in play.board.puzzle.words { <WordButton play={play} word={word}/> }
+    </div>
+  </section>
+}
+
+view WordButton(play: game, word: Word) {
+  live holder = play.board.holder_of(word)
+
+  <button
+    class="plain word color-{@holder else play.farmer}"
+    class.given={@holder is not none}
+    aria-pressed={play.word == word}
+    on.click={play.choose_word(word)}
+  >
+    {word}
+  </button>
+}
+
+pub view Offers(play: game) {
+  if play.word is some(word) {
+    <section class="panel">
+      <h2>"{word} fits {play.offers.size.with_noun("way", "ways")}"</h2>
+      <div class="offers">
+        for offer in play.offers key (offer.share.stretch.first, offer.share.stretch.last) {
+          <OfferButton play={play} offer={offer}/>
+        }
+      </div>
+    </section>
+  } else {
+    <p class="prompt">"Pick a word to see where it fits on the dial."</p>
+  }
+}
+
+view OfferButton(play: game, offer: Offer) {
+  live stretch = offer.share.stretch
+
+  <button
+    class="plain offer color-{play.farmer}"
+    class.suits={offer.refusal is none and offer.health == :thriving}
+    disabled={offer.refusal is not none}
+    on.click={
+      play.give(offer.share)
+      Window.focus("words")
+    }
+  >
+    <span class="ends">{ends_text(@stretch)}</span>" "
+    <span class="amount">{amount_text(@stretch)}</span>" "
+    <span class="verdict">{verdict_text(play.board.puzzle, offer)}</span>
+  </button>
+}

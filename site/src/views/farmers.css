@@ -1,0 +1,37 @@
+.farmers { display: grid; gap: 10px; margin: 0; padding: 0; list-style: none; outline: none }
+
+.farmer { position: relative; margin: 0; min-width: 0 }
+
+.choose {
+  display: grid;
+  align-content: center;
+  gap: 1px 12px;
+  width: 100%;
+  height: 100%;
+  min-height: 104px;
+  padding: 8px;
+  border: 1px solid var(--stone);
+  border-radius: 14px;
+  background: var(--paper);
+  font-size: 0.8125rem;
+  line-height: 1.35;
+  text-align: start;
+}
+
+.choose:hover { border-color: var(--own-text) }
+.chosen .choose { border-color: var(--own-text); box-shadow: 0 0 0 2px var(--own-text) }
+
+.title { font: 1.05rem var(--font-heading) }
+.title strong { color: var(--own-text) }
+.crop { font-style: italic }
+
+.need { display: flex; flex-wrap: wrap; gap: 0 8px; font-weight: 600 }
+.need span { display: inline-flex; align-items: center; gap: 3px; white-space: nowrap }
+
+.getting { display: grid; align-content: start; min-height: 2.7em }
+.waiting, .share span { color: var(--muted-foreground) }
+.share b { font-family: var(--font-heading); letter-spacing: 0.04em }
+.verdict { color: var(--bad) }
+.verdict.good { color: var(--good); font-weight: 600 }
+
+.take-back { position: absolute; top: 4px; right: 4px }
