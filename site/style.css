@@ -16,6 +16,7 @@
   --bad: light-dark(#a5381d, #ffab91);
 }
 
+h2, h3 { font-family: var(--font-heading) }
 html, body { background: var(--sand) }
 
 /* Each farmer has a color: --own is a fill for white text, and --own-text is for text on the page. */

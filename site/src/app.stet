@@ -19,7 +19,7 @@ view Page() {
         <p>{@chapter.story}</p>
       </hgroup>
       <div class="village"><Farmers play={@play}/></div>
-      <div class="spring"><Dial board={@play.board}/></div>
+      <div class="spring"><Dial play={@play}/></div>
       <div class="choices">
         <Basket play={@play}/>
         <Offers play={@play}/>

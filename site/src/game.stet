@@ -17,6 +17,29 @@ pub helper game(puzzle: Puzzle) {
     []
   }
 
+  // The word and the offer that the pointer or the focus is on. The dial shows them in passing.
+  var glanced_word: Word? = none
+  var pointed_share: Share? = none
+
+  pub live drawn_offers: List<Offer> = if @glanced_word is some(word) {
+    offers_for(@board, @board.holder_of(word) else @farmer, word)
+  } else {
+    @offers
+  }
+
+  // An offer can go while it's pointed at, so the preview only counts if it's still open.
+  pub live preview: Share? =
+    @offers.first_where(offer => offer.share == @pointed_share and offer.refusal is none)?.share
+
+  pub live previewed_board = if @preview is some(share) {
+    @board.after_giving(@farmer, share)
+  } else {
+    @board
+  }
+
+  pub fn glance_at(word: Word?) { @glanced_word = word }
+  pub fn point_at(share: Share?) { @pointed_share = share }
+
   // A word that's in hand stays there, so that it can be tried on one farmer after another.
   pub fn choose_farmer(farmer: Int) {
     @farmer = farmer
@@ -33,6 +56,7 @@ pub helper game(puzzle: Puzzle) {
     // The list of offers already says why a stretch is refused.
     @board.give(@farmer, share) catch _ { return }
     @word = none
+    @pointed_share = none
     @farmer = next_in_need(@board, @farmer) else @farmer
   }
 

@@ -1,19 +1,19 @@
 import test_tabs { css, open_tab }
-import ./player { chosen_farmer, give, offers, pool, shares, verdicts }
+import ./player { chosen_farmer, give, offers, pick, pool, shares, verdicts }
 
 with test_tabs
 
 test "a word is offered each of its stretches, with what it would do for the chosen farmer" {
   tab = open_tab("/")
   expect tab.texts(css(".need")) == ["5–6 hours", "3–4 hours"]
-  tab.click("FIG")
+  pick(tab, "FIG")
   expect tab.is_visible("FIG fits 2 ways")
   expect offers(tab)
     == ["13 to 16 4 hours Dry: 1 hour short", "4 to 16 13 hours, 2 at night Flooded: 7 hours over"]
   tab.click("Bashir")
   expect offers(tab)
     == ["13 to 16 4 hours Just right", "4 to 16 13 hours, 2 at night Flooded: 9 hours over"]
-  tab.click("FIG")
+  pick(tab, "FIG")
   expect offers(tab) == []
 }
 
@@ -29,7 +29,7 @@ test "a long word floods one plot and leaves the next dry, until it's taken back
   give(tab, "WATERMELON", "6 to 2")
   expect shares(tab)[0] == "WATERMELON 21 hours, 9 at night"
   expect verdicts(tab) == ["Flooded: 15 hours over"]
-  tab.click("MOON")
+  pick(tab, "MOON")
   expect offers(tab) == [
     "18 to 2 9 hours, 9 at night Runs into Amina’s hours",
     "18 to 15 22 hours, 12 at night Runs into Amina’s hours",

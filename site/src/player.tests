@@ -1,9 +1,11 @@
 // What a player does and sees, for the page tests.
-import test_tabs { BrowserTab, css }
+import test_tabs { BrowserTab, css, role }
+
+pub fn pick(tab: BrowserTab, word: Str) { tab.click(role(:button, word)) }
 
 // Picks a word and then one of its stretches, named as in "6 to 11".
 pub fn give(tab: BrowserTab, word: Str, ends: Str) {
-  tab.click(word)
+  pick(tab, word)
   tab.click(css(".offer .ends", text: ends))
 }
 

@@ -68,6 +68,13 @@ pub fn Board.give(edit self, farmer: Int, take share: Share) {
   @shares[farmer] = share
 }
 
+// The board as it would be with this share given, or as it is if the share is refused.
+pub fn Board.after_giving(self, farmer: Int, share: Share) -> Board {
+  var after = self
+  after.give(farmer, share) catch _ { return self }
+  after
+}
+
 pub fn Board.take_back(edit self, farmer: Int) {
   require 0 <= farmer < @shares.size
   claim @shares[farmer] is none

@@ -1,10 +1,16 @@
 // One day's problem: a dial, the farmers who share it, and the words that they may be given.
-import ./clock { Stretch }
+import ./clock { Hour, Stretch, hour_after }
 import ./crops { Crop }
-import ./spelling { Dial, Word }
+import ./spelling { Dial, Word, trace_word }
 
 pub data Farmer { name: Text, crop: Crop }
 pub data Puzzle { dial: Dial, farmers: List<Farmer>, words: List<Word> }
 
 // A farmer's word, and the hours that it claims.
 pub data Share { word: Word, stretch: Stretch }
+
+// The hour that each letter of the word is on. This is empty if the word doesn't fit the stretch.
+pub fn Share.letter_hours(self, dial: Dial) -> List<Hour> {
+  steps = trace_word(dial, @word, @stretch) else return []
+  steps.map(step => hour_after(@stretch.first, step))
+}

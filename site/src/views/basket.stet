@@ -23,6 +23,8 @@ view WordButton(play: game, word: Word) {
     class="plain word color-{@holder else play.farmer}"
     class.given={@holder is not none}
     aria-pressed={play.word == word}
+    on.pointerenter={if not event.touch { play.glance_at(word) }}
+    on.pointerleave={play.glance_at(none)}
     on.click={play.choose_word(word)}
   >
     {word}
@@ -51,6 +53,10 @@ view OfferButton(play: game, offer: Offer) {
     class="plain offer color-{play.farmer}"
     class.suits={offer.refusal is none and offer.health == :thriving}
     disabled={offer.refusal is not none}
+    on.pointerenter={play.point_at(offer.share)}
+    on.pointerleave={play.point_at(none)}
+    on.focus={play.point_at(offer.share)}
+    on.blur={play.point_at(none)}
     on.click={
       play.give(offer.share)
       Window.focus("words")

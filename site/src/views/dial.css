@@ -9,7 +9,7 @@
 text { dominant-baseline: central }
 
 .stone { fill: var(--stone); stroke: var(--stone-edge); stroke-width: 3 }
-.channel { fill: none; stroke: var(--stone-edge); stroke-width: 28; opacity: 0.4 }
+.channel { fill: none; stroke: var(--stone-edge); stroke-width: 30; opacity: 0.4 }
 
 .tile { --face: #fff8e7; --ink: #40301c }
 .tile.night { --face: #282d5c; --ink: #f3ecd0 }
@@ -18,6 +18,18 @@ text { dominant-baseline: central }
 .letter { font-size: 29px; font-weight: 700 }
 .numeral { font: 14px var(--font-sans); opacity: 0.8 }
 
+.tile circle { fill: none }
+.tile.owned path { fill: color-mix(in srgb, var(--own) 26%, var(--face)); stroke: #fff8e7 }
+.tile.owned.night path { fill: color-mix(in srgb, var(--own) 55%, var(--face)) }
+.tile.owned .letter { opacity: 0.6 }
+.tile.spelled circle { fill: var(--own); stroke: #fff8e7; stroke-width: 2 }
+.tile.spelled .letter { fill: white; opacity: 1 }
+
+.stream { cursor: pointer }
+.stream path { fill: none }
+.stream text { fill: white; font-size: 19px; font-weight: 700; letter-spacing: 0.04em }
+.flow-line { stroke: var(--own); stroke-width: 30; stroke-linecap: round; stroke-dasharray: 1 2 }
+
 .water { fill: var(--water); stroke: var(--stone); stroke-width: 7 }
 .pool text { fill: white }
 .figure { font-size: 38px; font-weight: 700 }
@@ -25,8 +37,13 @@ text { dominant-baseline: central }
 .ripple { fill: none; stroke: white; stroke-width: 2; opacity: 0 }
 
 @media (prefers-reduced-motion: no-preference) {
+  .flow-line { animation: pour 0.6s ease-out }
   .ripple { animation: ripple 5s ease-out infinite }
   .ripple.late { animation-delay: 2.5s }
+}
+
+@keyframes pour {
+  from { stroke-dashoffset: 1 }
 }
 
 @keyframes ripple {

@@ -1,0 +1,63 @@
+import test_tabs { BrowserTab, css, open_tab }
+import ../player { chosen_farmer, give, pick, pool, shares }
+
+with test_tabs
+
+fn hours_of(tab: BrowserTab, farmer: Int) -> Text {
+  tab.texts(css(".tile.owned.color-{farmer} .numeral")).join(" ")
+}
+
+fn ribbons(tab: BrowserTab) -> List<Text> { tab.texts(css(".ribbon text")) }
+
+test "a share colors every hour of its stretch, and rings only the letters that it uses" {
+  tab = open_tab("/")
+  give(tab, "MOON", "18 to 2")
+  give(tab, "FIG", "13 to 16")
+  expect hours_of(tab, 0) == "0 1 2 18 19 20 21 22 23"
+  expect hours_of(tab, 1) == "13 14 15 16"
+  expect tab.texts(css(".tile.spelled .numeral")).join(" ") == "1 2 13 14 16 18 19"
+  expect tab.texts(css(".stream text")) == ["Amina · 9", "Bashir · 4"]
+  expect pool(tab) == "11 spare"
+}
+
+test "a stream runs from the start of its first hour to the end of its last" {
+  tab = open_tab("/")
+  give(tab, "WATER", "6 to 11")
+
+  // That's from the left of the dial to its top, less the room for the round caps.
+  expect tab.attribute(css(".flow-line"), "d") == "M -275.5 -17.3 A 276 276 0 0 1 -17.3 -275.5"
+}
+
+test "a word has a ribbon for each stretch, which is marked if it suits or is refused" {
+  tab = open_tab("/")
+  give(tab, "WATER", "6 to 11")
+  pick(tab, "FIG")
+  expect ribbons(tab).join("") == "FIGFIG"
+  expect tab.count(css(".ribbon.suits")) == 1 and tab.count(css(".ribbon.refused")) == 1
+
+  // The outer ribbon joins the middles of hours 13 and 16.
+  expect tab.attribute(css(".ribbon.suits .edge"), "d") == "M 60.1 -145 A 157 157 0 0 1 145 -60.1"
+}
+
+test "a click on a ribbon gives that stretch, unless it's refused" {
+  tab = open_tab("/")
+  give(tab, "WATER", "6 to 11")
+  pick(tab, "FIG")
+  tab.click(css(".ribbon.refused text", text: "G"))
+  expect shares(tab) == ["WATER 6 hours", "No water yet"]
+  tab.click(css(".ribbon.suits text", text: "G"))
+  expect shares(tab) == ["WATER 6 hours", "FIG 4 hours"]
+}
+
+test "pointing at a word or an offer shows it without giving anything" {
+  tab = open_tab("/")
+  tab.hover("HAT")
+  expect ribbons(tab).join("") == "HAT"
+  pick(tab, "RING")
+  tab.hover(css(".offer"))
+  expect hours_of(tab, 0) == "11 12 13 14 15 16" and pool(tab) == "6 hours"
+
+  tab.hover(css("h1"))
+  expect hours_of(tab, 0) == "" and pool(tab) == "24 spare"
+  expect ribbons(tab).join("") == "RING" and chosen_farmer(tab) == "Amina"
+}

@@ -1,0 +1,46 @@
+// A ribbon inside the dial for each stretch that a word can claim, with the word's letters on it.
+import ../game { game }
+import ../rules/offers { Offer }
+import ./geometry { arc, middle_of, placed_at }
+
+// The ribbons share the room between the tiles and the pool.
+const outer_edge = 174.0
+const room = 116.0
+const widest_lane = 34.0
+
+pub view Ribbons(play: game) {
+  live lane = min(widest_lane, room / F64(max(play.drawn_offers.size, 1)))
+
+  for i, offer in play.drawn_offers key i {
+    <Ribbon
+      play={play}
+      offer={offer}
+      radius={outer_edge - @lane * (F64(i) + 0.5)}
+      width={@lane - 4.0}
+    />
+  }
+}
+
+view Ribbon(play: game, offer: Offer, radius: F64, width: F64) {
+  live stretch = offer.share.stretch
+  live path =
+    arc(radius, middle_of(@stretch.first), middle_of(@stretch.first + @stretch.hours() - 1))
+
+  <g
+    class="ribbon color-{play.farmer}"
+    class.suits={offer.health == :thriving}
+    class.refused={offer.refusal is not none}
+    class.pointed={play.preview == offer.share}
+    on.pointerenter={play.point_at(offer.share)}
+    on.pointerleave={play.point_at(none)}
+    on.click={play.give(offer.share)}
+  >
+    <path class="edge" d={@path} stroke-width={width}/>
+    <path class="cloth" d={@path} stroke-width={width - 4.0}/>
+    for i, hour in offer.share.letter_hours(play.board.puzzle.dial) key i {
+      <text transform={placed_at(radius, middle_of(hour))} font-size={width * 0.66}>
+        "{Char(offer.share.word[i])}"
+      </text>
+    }
+  </g>
+}
