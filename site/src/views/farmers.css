@@ -4,7 +4,9 @@
 
 .choose {
   display: grid;
-  align-content: center;
+  grid-template: auto auto 1fr / 100px 1fr;
+  align-items: start;
+  justify-items: stretch;
   gap: 1px 12px;
   width: 100%;
   height: 100%;
@@ -20,6 +22,8 @@
 
 .choose:hover { border-color: var(--own-text) }
 .chosen .choose { border-color: var(--own-text); box-shadow: 0 0 0 2px var(--own-text) }
+
+.picture { grid-row: span 3; align-self: stretch; min-height: 88px }
 
 .title { font: 1.05rem var(--font-heading) }
 .title strong { color: var(--own-text) }

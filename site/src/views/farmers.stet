@@ -1,6 +1,7 @@
 // A card for each farmer, with what the crop needs and what it's getting.
 import icons { Icon }
 import ../game { game }
+import ./plot { Plot }
 import ./wording { amount_text, health_text, need_text }
 
 pub view Farmers(play: game) {
@@ -21,6 +22,7 @@ view FarmerCard(play: game, index: Int) {
       aria-pressed={@is_chosen}
       on.click={play.choose_farmer(index)}
     >
+      <span class="picture"><Plot crop={@farmer.crop} health={play.board.health_of(index)}/></span>
       <span class="title">
         <strong>{@farmer.name}</strong>" "<span class="crop">{@farmer.crop.name}</span>
       </span>
