@@ -14,6 +14,7 @@ main {
 
 hgroup { grid-area: heading; text-align: center }
 hgroup h2 { margin: 0; font-size: 1.6rem }
+hgroup small { margin-inline-end: 4px; color: var(--muted-foreground); font-size: 1rem; font-style: italic; font-weight: 400 }
 hgroup p { margin: 2px auto 0; max-width: 36rem; color: var(--muted-foreground); text-wrap: balance }
 
 .village { grid-area: village }

@@ -1,8 +1,17 @@
 // How hours, needs and verdicts are put into words.
+import locale
+import ../days { Day }
 import ../rules/clock { Stretch }
 import ../rules/crops { Crop, Health }
 import ../rules/offers { Offer }
 import ../rules/puzzle { Puzzle }
+
+pub fn day_text(day: Day) -> Text {
+  match day {
+    :season(number) => "Day {number}"
+    :dated(date) => locale.date(date)
+  }
+}
 
 pub fn hours_text(count: Int) -> Text { count.with_noun("hour", "hours") }
 

@@ -1,0 +1,42 @@
+// The days that can be played: those of the season, and one for each date.
+import locale
+import time { Date }
+import ./generator/generator { generate }
+import ./rules/season { Chapter, chapters }
+
+pub type DayNumber = Int where 1 <= it <= chapters.size
+pub type Day = season(DayNumber) | dated(Date)
+
+pub const season_days: List<Day> = List.filled_by(chapters.size, i => Day.season(i + 1))
+
+// Reads the parts of an address such as ?day=3 or ?date=2027-01-09.
+pub fn day_named(number: Str?, date: Str?) -> Day? {
+  if date is some(written) { return :dated(try Date.parse(written)) }
+  :season(try DayNumber.of(try number?.to_int()))
+}
+
+pub fn Day.address(self) -> Href {
+  match self {
+    :season(number) => "?day={number}"
+    :dated(date) => "?date={date}"
+  }
+}
+
+pub fn Day.chapter(self) -> Chapter {
+  match self {
+    :season(number) => chapters[number - 1]
+    :dated(date) => Chapter {
+      title: "The daily spring",
+      story: "Every date has a dial of its own, and it’s the same for everyone.",
+      puzzle: generate(date.day_number(), if is_weekend(date) { 5 } else { 4 }),
+    }
+  }
+}
+
+fn is_weekend(date: Date) -> Bool { date.weekday() >= 6 }
+
+// Today's date where the player is.
+pub fn local_date() -> Date {
+  now = Clock.now()
+  locale.local_date(now) else time.date(now)
+}

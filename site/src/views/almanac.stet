@@ -1,0 +1,63 @@
+// A dialog that lists the days there are to play.
+import icons { Icon }
+import time { Date }
+import widgets/dialog
+import ../days { Day, local_date, season_days }
+import ./wording { day_text }
+
+pub view Almanac(current: Day, on.close) {
+  var today = local_date()
+  live past_week =
+    List.filled_by(6, days_ago => @today.plus_days(-days_ago)).filter_map(date => date)
+
+  <dialog.Dialog class="sheet-of-paper" aria-label="Almanac" on.close={on.close()}>
+    <header>
+      <h2>"Almanac"</h2>
+      <button class="ghost icon" aria-label="Close" on.click={on.close()}>
+        <Icon name={icons.x}/>
+      </button>
+    </header>
+    <h3>"The dry season"</h3>
+    <div class="days">
+      for day in season_days key day {
+        <DayLink
+          day={day}
+          title={day.chapter().title}
+          is_current={day == current}
+          on.pick={on.close()}
+        />
+      }
+    </div>
+    <h3>"The daily spring"</h3>
+    <div class="days">
+      for date in @past_week key date {
+        day = Day.dated(date)
+        <DayLink
+          day={day}
+          title={weekday_text(date, @today)}
+          is_current={day == current}
+          on.pick={on.close()}
+        />
+      }
+    </div>
+  </dialog.Dialog>
+}
+
+view DayLink(day: Day, title: Str, is_current: Bool, on.pick) {
+  <a
+    class="day"
+    href={day.address()}
+    aria-label={title}
+    aria-current={if is_current { "page" }}
+    on.click={on.pick()}
+  >
+    <small>{day_text(day)}</small>
+    <span>{title}</span>
+  </a>
+}
+
+const weekdays = ["Monday", "Tuesday", "Wednesday", "Thursday", "Friday", "Saturday", "Sunday"]
+
+fn weekday_text(date: Date, today: Date) -> Text {
+  if date == today { "Today" } else { weekdays[date.weekday() - 1] }
+}

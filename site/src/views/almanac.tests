@@ -1,0 +1,30 @@
+import test_tabs { css, open_tab }
+import ../player { chosen_farmer, give, offers, pick, shares }
+
+with test_tabs
+
+test "the almanac opens another day, with nothing carried over, and Back returns" {
+  tab = open_tab("/?day=1")
+  give(tab, "WATER", "6 to 11")
+  pick(tab, "FIG")
+  tab.click("Almanac")
+  tab.click("Past midnight")
+  expect tab.texts(css("hgroup h2")) == ["Day 2 Past midnight"] and tab.count(css("dialog")) == 0
+  expect tab.texts(css(".need")) == ["6–7 hours 5 at night", "8–9 hours", "6–7 hours"]
+  expect shares(tab) == ["No water yet", "No water yet", "No water yet"]
+  expect chosen_farmer(tab) == "Dalia" and offers(tab) == []
+  tab.back()
+  expect tab.texts(css("hgroup h2")) == ["Day 1 First water"]
+}
+
+test "the almanac leads to today's puzzle" {
+  tab = open_tab("/")
+  tab.click("Almanac")
+  tab.click("Today")
+  expect tab.address().contains("?date=") and tab.has_text(css("hgroup h2"), "The daily spring")
+}
+
+test "an address that names no day opens the first" {
+  tab = open_tab(each("/?day=99", "/?date=soon"))
+  expect tab.texts(css("hgroup h2")) == ["Day 1 First water"]
+}
