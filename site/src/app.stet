@@ -24,7 +24,7 @@ view Page() {
 
 view DayScreen(day: Day) {
   live chapter = day.chapter()
-  live play = game(@chapter.puzzle)
+  live play = game(day, @chapter.puzzle)
 
   <div class="page">
     <header>

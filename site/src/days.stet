@@ -15,6 +15,14 @@ pub fn day_named(number: Str?, date: Str?) -> Day? {
   :season(try DayNumber.of(try number?.to_int()))
 }
 
+// Saved games and medals are kept under this.
+pub fn Day.save_key(self) -> Text {
+  match self {
+    :season(number) => "day-{number}"
+    :dated(date) => "{date}"
+  }
+}
+
 pub fn Day.address(self) -> Href {
   match self {
     :season(number) => "?day={number}"

@@ -1,14 +1,17 @@
 // The state of one day's game: the board, and what the player is looking at.
+import storage
+import ./days { Day }
 import ./rules/board { Board }
 import ./rules/offers { Offer, next_in_need, offers_for }
 import ./rules/puzzle { Puzzle, Share }
 import ./rules/spelling { Word }
 
-pub helper game(puzzle: Puzzle) {
-  pub var board = Board(puzzle)
+pub helper game(day: Day, puzzle: Puzzle) {
+  live saved = storage.slot("shares/{day.save_key()}", List<Share?>())
+  pub live board = Board.restored(puzzle, @saved.value)
 
   // The farmer who gets the next share, and the word whose stretches are on offer.
-  pub var farmer: Int = 0
+  pub var farmer: Int = next_in_need(@board, 0) else 0
   pub var word: Word? = none
 
   pub live offers: List<Offer> = if @word is some(word) {
@@ -53,15 +56,22 @@ pub helper game(puzzle: Puzzle) {
   }
 
   pub fn give(share: Share) {
+    var changed = copy @board
+
     // The list of offers already says why a stretch is refused.
-    @board.give(@farmer, share) catch _ { return }
+    changed.give(@farmer, share) catch _ { return }
+    keep(changed)
     @word = none
     @pointed_share = none
     @farmer = next_in_need(@board, @farmer) else @farmer
   }
 
   pub fn take_back(farmer: Int) {
-    @board.take_back(farmer)
+    var changed = copy @board
+    changed.take_back(farmer)
+    keep(changed)
     choose_farmer(farmer)
   }
+
+  fn keep(changed: Board) { @saved.set(changed.shares) }
 }

@@ -50,3 +50,46 @@ test "a word that's been given leads to its farmer, who can move to another stre
   give(tab, "FIG", "4 to 16")
   expect shares(tab) == ["FIG 13 hours, 2 at night", "No water yet"]
 }
+
+test "shares are still there after a reload, and each day has its own" {
+  tab = open_tab("/?day=1")
+  give(tab, "WATER", "6 to 11")
+  tab.visit("/?day=2")
+  give(tab, "MARCH", "21 to 2")
+  tab.reload()
+  expect shares(tab) == ["MARCH 6 hours, 6 at night", "No water yet", "No water yet"]
+  expect chosen_farmer(tab) == "Idris"
+  tab.visit("/?day=1")
+  expect shares(tab) == ["WATER 6 hours", "No water yet"]
+}
+
+test "a save that gives an hour to two farmers loses the second share" {
+  tab = open_tab("/?day=1")
+  water = `{"word":"WATER","stretch":{"first":6,"last":11}}`
+  ring = `{"word":"RING","stretch":{"first":11,"last":16}}`
+  tab.store(:local, "shares/day-1", "[{water},{ring},{ring}]")
+  tab.reload()
+  expect shares(tab) == ["WATER 6 hours", "No water yet"]
+
+  tab.store(:local, "shares/day-1", "not a save")
+  tab.reload()
+  expect shares(tab) == ["No water yet", "No water yet"]
+}
+
+test "two tabs can't give out the same hour" {
+  (tab, other) = (open_tab("/?day=1"), open_tab("/?day=1"))
+  other.click("Bashir")
+  pick(other, "RING")
+  give(tab, "WATER", "6 to 11")
+  expect offers(other) == ["11 to 16 6 hours Runs into Amina’s hours"]
+  give(other, "FIG", "13 to 16")
+  expect shares(tab) == ["WATER 6 hours", "FIG 4 hours"]
+}
+
+test "the game can be played when nothing can be saved" {
+  tab = open_tab("/?day=1")
+  tab.set_storage_full(true)
+  give(tab, "WATER", "6 to 11")
+  give(tab, "FIG", "13 to 16")
+  expect shares(tab) == ["WATER 6 hours", "FIG 4 hours"]
+}

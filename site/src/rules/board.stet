@@ -38,6 +38,17 @@ pub fn Board.new(take puzzle: Puzzle) -> Board {
   Board { puzzle, shares }
 }
 
+// Plays saved shares again, and leaves out any that the rules refuse, since anyone can edit a save.
+pub fn Board.restored(take puzzle: Puzzle, saved: [Share?]) -> Board {
+  var board = Board(puzzle)
+  for farmer in 0..min(saved.size, board.shares.size) {
+    share = saved[farmer] else continue
+    board.give(farmer, share) catch _ { continue }
+  }
+
+  board
+}
+
 // Why this farmer can't have this share. Their own share is never in the way, since it's replaced.
 pub fn Board.refusal(self, farmer: Int, share: Share) -> Refusal? {
   claim (result is none)

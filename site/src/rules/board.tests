@@ -40,3 +40,16 @@ test "the day is solved once every crop thrives" {
   board.give(1, share_of("FIG", 8, 12))
   expect board.is_solved()
 }
+
+test "a board comes back from its save, whatever was played" (moves: List<(Bool, u8)>) {
+  choices = [
+    share_of("WATER", 21, 3), share_of("TEA", 0, 5), share_of("FIG", 8, 10), share_of("FIG", 8, 12),
+    share_of("RAIN", 3, 13),
+  ]
+  var board = Board(sample)
+  for (is_first, pick) in moves {
+    board = board.after_giving(if is_first { 0 } else { 1 }, choices[pick % 5])
+  }
+
+  expect Board.restored(sample, board.shares).shares == board.shares
+}

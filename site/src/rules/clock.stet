@@ -1,4 +1,5 @@
 // The hours of the day, and the stretches of them that farmers share out.
+import json { Json }
 
 pub const hours_in_day = 24
 
@@ -20,6 +21,7 @@ pub fn hour_after(start: Hour, steps: Int) -> Hour {
 // The hours from `first` clockwise to `last`, with both included. A stretch whose last hour is
 // earlier than its first passes midnight.
 pub data Stretch { first: Hour, last: Hour }
+Stretch is Json
 
 // This says what a stretch means. Counting hours and finding overlaps are proved against it.
 pub fn Stretch.covers(self, hour: Int) -> Bool {

@@ -1,4 +1,5 @@
 // One day's problem: a dial, the farmers who share it, and the words that they may be given.
+import json { Json }
 import ./clock { Hour, Stretch, hour_after }
 import ./crops { Crop }
 import ./spelling { Dial, Word, trace_word }
@@ -8,6 +9,7 @@ pub data Puzzle { dial: Dial, farmers: List<Farmer>, words: List<Word> }
 
 // A farmer's word, and the hours that it claims.
 pub data Share { word: Word, stretch: Stretch }
+Share is Json
 
 // The hour that each letter of the word is on. This is empty if the word doesn't fit the stretch.
 pub fn Share.letter_hours(self, dial: Dial) -> List<Hour> {
