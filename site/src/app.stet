@@ -3,10 +3,12 @@ import router
 import site
 import ./days { Day, day_named }
 import ./game { game }
+import ./progress { day_to_resume }
 import ./views/almanac { Almanac }
 import ./views/basket { Basket, Offers }
 import ./views/dial { Dial }
 import ./views/farmers { Farmers }
+import ./views/harvest { Harvest }
 import ./views/wording { day_text }
 
 const config = site.Config { base: "./" }
@@ -14,11 +16,20 @@ const config = site.Config { base: "./" }
 var shows_almanac = false
 
 view Page() {
-  live day = day_named(router.query("day"), router.query("date")) else Day.season(1)
+  live named_day = day_named(router.query("day"), router.query("date"))
 
-  <DayScreen day={@day} key={@day}/>
+  // The address always comes to name a day, so that a reload or a shared link opens the same one.
+  task resume {
+    run while @named_day is none
+
+    router.replace(day_to_resume().address())
+  }
+
+  day = @named_day else return
+
+  <DayScreen day={day} key={day}/>
   if @shows_almanac {
-    <Almanac current={@day} on.close={@shows_almanac = false}/>
+    <Almanac current={day} on.close={@shows_almanac = false}/>
   }
 }
 
@@ -42,7 +53,13 @@ view DayScreen(day: Day) {
       <div class="spring"><Dial play={@play}/></div>
       <div class="choices">
         <Basket play={@play}/>
-        <Offers play={@play}/>
+        <div aria-live="polite">
+          if @play.word is none and @play.medal is some(medal) {
+            <Harvest play={@play} day={day} medal={medal}/>
+          } else {
+            <Offers play={@play}/>
+          }
+        </div>
       </div>
     </main>
   </div>

@@ -41,6 +41,18 @@ pub fn Day.chapter(self) -> Chapter {
   }
 }
 
+// The season leads to today's puzzle, and from there the days run backward, so there's always more.
+pub fn Day.following(self, today: Date) -> Day? {
+  match self {
+    :season(number) => if DayNumber.of(number + 1) is some(next) {
+      :season(next)
+    } else {
+      :dated(today)
+    }
+    :dated(date) => :dated(try date.plus_days(-1))
+  }
+}
+
 fn is_weekend(date: Date) -> Bool { date.weekday() >= 6 }
 
 // Today's date where the player is.

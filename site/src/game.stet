@@ -1,14 +1,21 @@
 // The state of one day's game: the board, and what the player is looking at.
 import storage
 import ./days { Day }
+import ./progress
 import ./rules/board { Board }
+import ./rules/medals { Medal, medal_for }
 import ./rules/offers { Offer, next_in_need, offers_for }
 import ./rules/puzzle { Puzzle, Share }
+import ./rules/solver { most_letters, solutions }
 import ./rules/spelling { Word }
 
 pub helper game(day: Day, puzzle: Puzzle) {
   live saved = storage.slot("shares/{day.save_key()}", List<Share?>())
   pub live board = Board.restored(puzzle, @saved.value)
+
+  live plans = solutions(puzzle)
+  pub live best_score = most_letters(@plans)
+  pub live medal: Medal? = medal_for(@board, @best_score)
 
   // The farmer who gets the next share, and the word whose stretches are on offer.
   pub var farmer: Int = next_in_need(@board, 0) else 0
@@ -73,5 +80,8 @@ pub helper game(day: Day, puzzle: Puzzle) {
     choose_farmer(farmer)
   }
 
-  fn keep(changed: Board) { @saved.set(changed.shares) }
+  fn keep(changed: Board) {
+    @saved.set(changed.shares)
+    if @medal is some(medal) { progress.award(day, medal) }
+  }
 }

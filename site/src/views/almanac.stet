@@ -3,6 +3,8 @@ import icons { Icon }
 import time { Date }
 import widgets/dialog
 import ../days { Day, local_date, season_days }
+import ../progress { medal_of }
+import ./harvest { MedalMark }
 import ./wording { day_text }
 
 pub view Almanac(current: Day, on.close) {
@@ -44,15 +46,10 @@ pub view Almanac(current: Day, on.close) {
 }
 
 view DayLink(day: Day, title: Str, is_current: Bool, on.pick) {
-  <a
-    class="day"
-    href={day.address()}
-    aria-label={title}
-    aria-current={if is_current { "page" }}
-    on.click={on.pick()}
-  >
+  <a class="day" href={day.address()} aria-current={if is_current { "page" }} on.click={on.pick()}>
     <small>{day_text(day)}</small>
-    <span>{title}</span>
+    <span class="title">{title}</span>
+    if medal_of(day) is some(medal) { <span class="won"><MedalMark medal={medal}/></span> }
   </a>
 }
 

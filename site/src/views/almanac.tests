@@ -8,7 +8,7 @@ test "the almanac opens another day, with nothing carried over, and Back returns
   give(tab, "WATER", "6 to 11")
   pick(tab, "FIG")
   tab.click("Almanac")
-  tab.click("Past midnight")
+  tab.click("Day 2 Past midnight")
   expect tab.texts(css("hgroup h2")) == ["Day 2 Past midnight"] and tab.count(css("dialog")) == 0
   expect tab.texts(css(".need")) == ["6–7 hours 5 at night", "8–9 hours", "6–7 hours"]
   expect shares(tab) == ["No water yet", "No water yet", "No water yet"]
@@ -20,7 +20,7 @@ test "the almanac opens another day, with nothing carried over, and Back returns
 test "the almanac leads to today's puzzle" {
   tab = open_tab("/")
   tab.click("Almanac")
-  tab.click("Today")
+  tab.click(css(".day .title", text: "Today"))
   expect tab.address().contains("?date=") and tab.has_text(css("hgroup h2"), "The daily spring")
 }
 

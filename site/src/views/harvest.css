@@ -1,0 +1,17 @@
+.harvest { display: grid; justify-items: center; gap: 8px; text-align: center; border-color: var(--stone-edge) }
+.harvest h2 { margin: 0; font-size: 1.35rem }
+.harvest p { margin: 0 0 4px; text-wrap: balance }
+.harvest .medal { font-size: 2rem }
+
+.medal { display: grid; place-items: center; width: 1.7em; height: 1.7em; border-radius: 50% }
+.medal.watered { background: var(--water); color: white }
+.medal.finest { background: radial-gradient(circle at 35% 30%, #ffe28f, #e5a41c); color: #5c3b00 }
+.medal :global(svg) { width: 1em; height: 1em }
+
+@media (prefers-reduced-motion: no-preference) {
+  .harvest .medal { animation: arrive 0.6s cubic-bezier(0.3, 1.8, 0.5, 1) }
+}
+
+@keyframes arrive {
+  from { scale: 0.2; rotate: -60deg }
+}

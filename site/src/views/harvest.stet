@@ -1,0 +1,39 @@
+// What the player sees once every plot is thriving.
+import icons { Icon }
+import ../days { Day, local_date }
+import ../game { game }
+import ../rules/medals { Medal }
+
+pub view Harvest(play: game, day: Day, medal: Medal) {
+  var today = local_date()
+
+  <section class="panel harvest">
+    <MedalMark medal={medal}/>
+    <h2>{medal.title}</h2>
+    <p>
+      "Your words have {play.board.letters()} letters. "
+      match medal {
+        :watered => "The finest harvest has {play.best_score}. Can you find it?"
+        :finest => "No way of watering everyone has more."
+      }
+    </p>
+    if day.following(@today) is some(next) {
+      <a class="button primary" href={next.address()}>
+        {invitation(day, next)}<Icon name={icons.arrow_right}/>
+      </a>
+    }
+  </section>
+}
+
+table invitation(day: Day, next: Day) -> Str {
+  _          | :season(_) => "Next day"
+  :season(_) | :dated(_)  => "Play the daily spring"
+  :dated(_)  | :dated(_)  => "Play the day before"
+}
+
+// A drop of water for a day that's watered, and a golden ear of wheat for the finest harvest.
+pub view MedalMark(medal: Medal) {
+  <span class="medal {medal.name}" role="img" aria-label={medal.title}>
+    <Icon name={if medal == :finest { icons.wheat } else { icons.droplet }}/>
+  </span>
+}
