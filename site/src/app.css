@@ -18,5 +18,5 @@ hgroup small { margin-inline-end: 4px; color: var(--muted-foreground); font-size
 hgroup p { margin: 2px auto 0; max-width: 36rem; color: var(--muted-foreground); text-wrap: balance }
 
 .village { grid-area: village }
-.spring { grid-area: spring; justify-self: center; width: min(100%, max(100dvh - 170px, 420px)) }
+.spring { grid-area: spring; justify-self: center; width: min(100%, max(100dvh - 200px, 420px)) }
 .choices { grid-area: choices; display: grid; align-content: start; gap: 10px }

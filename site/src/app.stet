@@ -1,6 +1,7 @@
 import icons { Icon }
 import router
 import site
+import widgets/shortcuts
 import ./days { Day, day_named }
 import ./game { game }
 import ./progress { day_to_resume }
@@ -9,6 +10,7 @@ import ./views/basket { Basket, Offers }
 import ./views/dial { Dial }
 import ./views/farmers { Farmers }
 import ./views/harvest { Harvest }
+import ./views/toolbar { Toolbar, carry_out, commands }
 import ./views/wording { day_text }
 
 const config = site.Config { base: "./" }
@@ -36,8 +38,12 @@ view Page() {
 view DayScreen(day: Day) {
   live chapter = day.chapter()
   live play = game(day, @chapter.puzzle)
+  var listener = shortcuts.Listener()
 
-  <div class="page">
+  <div
+    class="page"
+    on.keydown={if @listener.press(event, commands) is some(order) { carry_out(@play, order) }}
+  >
     <header>
       <h1>"Hours at the Spring"</h1>
       <button class="ghost" on.click={@shows_almanac = true}>
@@ -50,7 +56,10 @@ view DayScreen(day: Day) {
         <p>{@chapter.story}</p>
       </hgroup>
       <div class="village"><Farmers play={@play}/></div>
-      <div class="spring"><Dial play={@play}/></div>
+      <div class="spring">
+        <Dial play={@play}/>
+        <Toolbar play={@play}/>
+      </div>
       <div class="choices">
         <Basket play={@play}/>
         <div aria-live="polite">

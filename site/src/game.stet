@@ -1,5 +1,6 @@
 // The state of one day's game: the board, and what the player is looking at.
 import storage
+import extra/undo { History }
 import ./days { Day }
 import ./progress
 import ./rules/board { Board }
@@ -10,7 +11,14 @@ import ./rules/solver { most_letters, solutions }
 import ./rules/spelling { Word }
 
 pub helper game(day: Day, puzzle: Puzzle) {
-  live saved = storage.slot("shares/{day.save_key()}", List<Share?>())
+  var history = History<List<Share?>>.new()
+  pub live can_undo = @history.can_undo()
+  pub live can_redo = @history.can_redo()
+
+  // After another tab has played, Undo here would erase its moves.
+  live saved =
+    storage.slot("shares/{day.save_key()}", List<Share?>(), on.outside_change: @history.clear())
+
   pub live board = Board.restored(puzzle, @saved.value)
 
   live plans = solutions(puzzle)
@@ -62,26 +70,59 @@ pub helper game(day: Day, puzzle: Puzzle) {
     if @board.holder_of(word) is some(holder) { @farmer = holder }
   }
 
+  pub fn put_down() {
+    @word = none
+    @pointed_share = none
+  }
+
   pub fn give(share: Share) {
     var changed = copy @board
 
     // The list of offers already says why a stretch is refused.
     changed.give(@farmer, share) catch _ { return }
-    keep(changed)
-    @word = none
-    @pointed_share = none
-    @farmer = next_in_need(@board, @farmer) else @farmer
+    make_move(changed)
+    move_on(@farmer)
   }
 
   pub fn take_back(farmer: Int) {
     var changed = copy @board
     changed.take_back(farmer)
-    keep(changed)
+    make_move(changed)
     choose_farmer(farmer)
   }
 
-  fn keep(changed: Board) {
-    @saved.set(changed.shares)
+  pub fn start_over() {
+    make_move(Board(puzzle))
+    move_on(0)
+  }
+
+  pub fn undo() {
+    var shares = copy @board.shares
+    if @history.undo(edit shares) { return_to(shares) }
+  }
+
+  pub fn redo() {
+    var shares = copy @board.shares
+    if @history.redo(edit shares) { return_to(shares) }
+  }
+
+  fn make_move(changed: Board) {
+    if changed.shares != @board.shares { @history.record(@board.shares) }
+    keep(changed.shares)
+  }
+
+  fn return_to(shares: List<Share?>) {
+    keep(shares)
+    move_on(0)
+  }
+
+  fn move_on(from: Int) {
+    put_down()
+    @farmer = next_in_need(@board, from) else @farmer
+  }
+
+  fn keep(shares: List<Share?>) {
+    @saved.set(shares)
     if @medal is some(medal) { progress.award(day, medal) }
   }
 }

@@ -64,7 +64,8 @@ view Stream(play: game, farmer: Int, stretch: Stretch) {
   live is_low = is_night((stretch.first + stretch.hours() / 2) % hours_in_day)
   live baseline = if @is_low { arc(channel_radius, @to - 0.24, @from + 0.24) } else { @path }
 
-  <g class="stream color-{farmer}" on.click={play.choose_farmer(farmer)}>
+  // The farmer's card does the same as this click, for the keyboard.
+  <g class="stream color-{farmer}" role="presentation" on.click={play.choose_farmer(farmer)}>
     <path class="flow-line" d={@path} pathLength="1"/>
     <path id="baseline-{farmer}" d={@baseline}/>
     <text>

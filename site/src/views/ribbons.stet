@@ -26,8 +26,10 @@ view Ribbon(play: game, offer: Offer, radius: F64, width: F64) {
   live path =
     arc(radius, middle_of(@stretch.first), middle_of(@stretch.first + @stretch.hours() - 1))
 
+  // The list of offers does the same as this, for the keyboard.
   <g
     class="ribbon color-{play.farmer}"
+    role="presentation"
     class.suits={offer.health == :thriving}
     class.refused={offer.refusal is not none}
     class.pointed={play.preview == offer.share}

@@ -1,0 +1,34 @@
+// The buttons under the dial, and the keys that do the same jobs.
+import icons { Icon }
+import widgets/shortcuts { Command }
+import ../game { game }
+
+pub type Order = undo | redo | put_down
+
+pub const commands = [
+  Command { id: Order.undo, label: "Undo", keys: "mod+z" },
+  Command { id: Order.redo, label: "Redo", keys: "mod+shift+z" },
+  Command { id: Order.put_down, label: "Put the word down", keys: "escape" },
+]
+
+pub fn carry_out(play: game, order: Order) {
+  match order {
+    :undo => play.undo()
+    :redo => play.redo()
+    :put_down => play.put_down()
+  }
+}
+
+pub view Toolbar(play: game) {
+  <div class="toolbar">
+    <button disabled={not play.can_undo} on.click={play.undo()}>
+      <Icon name={icons.undo_2}/>"Undo"
+    </button>
+    <button disabled={not play.can_redo} on.click={play.redo()}>
+      <Icon name={icons.redo_2}/>"Redo"
+    </button>
+    <button disabled={play.board.letters() == 0} on.click={play.start_over()}>
+      <Icon name={icons.eraser}/>"Clear"
+    </button>
+  </div>
+}
