@@ -10,6 +10,7 @@ import ./views/basket { Basket, Offers }
 import ./views/dial { Dial }
 import ./views/farmers { Farmers }
 import ./views/harvest { Harvest }
+import ./views/hint { HintNote }
 import ./views/toolbar { Toolbar, carry_out, commands }
 import ./views/wording { day_text }
 
@@ -63,6 +64,7 @@ view DayScreen(day: Day) {
       <div class="choices">
         <Basket play={@play}/>
         <div aria-live="polite">
+          if @play.hint is some(hint) { <HintNote play={@play} hint={hint}/> }
           if @play.word is none and @play.medal is some(medal) {
             <Harvest play={@play} day={day} medal={medal}/>
           } else {

@@ -4,6 +4,7 @@ import extra/undo { History }
 import ./days { Day }
 import ./progress
 import ./rules/board { Board }
+import ./rules/hints { Hint, finest_of, hint_for }
 import ./rules/medals { Medal, medal_for }
 import ./rules/offers { Offer, next_in_need, offers_for }
 import ./rules/puzzle { Puzzle, Share }
@@ -24,6 +25,15 @@ pub helper game(day: Day, puzzle: Puzzle) {
   live plans = solutions(puzzle)
   pub live best_score = most_letters(@plans)
   pub live medal: Medal? = medal_for(@board, @best_score)
+
+  var wants_hint = false
+  pub live aims_for_finest = @medal is not none or progress.medal_of(day) is not none
+
+  pub live hint: Hint? = if @wants_hint {
+    hint_for(@board, if @aims_for_finest { finest_of(@plans) } else { @plans })
+  } else {
+    none
+  }
 
   // The farmer who gets the next share, and the word whose stretches are on offer.
   pub var farmer: Int = next_in_need(@board, 0) else 0
@@ -75,6 +85,19 @@ pub helper game(day: Day, puzzle: Puzzle) {
     @pointed_share = none
   }
 
+  pub fn ask_for_hint() {
+    @wants_hint = true
+    put_down()
+    advice = copy (@hint else return)
+    match advice {
+      :try_share(farmer, share) => {
+        @farmer = farmer
+        @word = share.word
+      }
+      :take_back(farmer) => @farmer = farmer
+    }
+  }
+
   pub fn give(share: Share) {
     var changed = copy @board
 
@@ -123,6 +146,7 @@ pub helper game(day: Day, puzzle: Puzzle) {
 
   fn keep(shares: List<Share?>) {
     @saved.set(shares)
+    @wants_hint = false
     if @medal is some(medal) { progress.award(day, medal) }
   }
 }

@@ -3,9 +3,10 @@ import icons { Icon }
 import widgets/shortcuts { Command }
 import ../game { game }
 
-pub type Order = undo | redo | put_down
+pub type Order = hint | undo | redo | put_down
 
 pub const commands = [
+  Command { id: Order.hint, label: "Hint", keys: "h" },
   Command { id: Order.undo, label: "Undo", keys: "mod+z" },
   Command { id: Order.redo, label: "Redo", keys: "mod+shift+z" },
   Command { id: Order.put_down, label: "Put the word down", keys: "escape" },
@@ -13,6 +14,7 @@ pub const commands = [
 
 pub fn carry_out(play: game, order: Order) {
   match order {
+    :hint => play.ask_for_hint()
     :undo => play.undo()
     :redo => play.redo()
     :put_down => play.put_down()
@@ -29,6 +31,9 @@ pub view Toolbar(play: game) {
     </button>
     <button disabled={play.board.letters() == 0} on.click={play.start_over()}>
       <Icon name={icons.eraser}/>"Clear"
+    </button>
+    <button disabled={play.medal == :finest} on.click={play.ask_for_hint()}>
+      <Icon name={icons.lightbulb}/>"Hint"
     </button>
   </div>
 }

@@ -1,0 +1,32 @@
+import ./offers { offers_for }
+import ./samples { sample, share_of }
+import ./season { chapters }
+import ./solver { solutions }
+
+test "a hint builds on what the player has, unless the aim is the finest harvest" {
+  var board = Board(sample)
+  board.give(0, share_of("TEA", 0, 5))
+  expect hint_for(board, solutions(sample)) == :try_share(1, share_of("FIG", 8, 12))
+  expect hint_for(board, finest_of(solutions(sample))) == :take_back(0)
+}
+
+test "following the hints solves any day, from any muddle" (day: u8, moves: List<(u8, u8, u8)>) {
+  puzzle = chapters[day % chapters.size].puzzle
+  var board = Board(puzzle)
+  for (who, which, way) in moves {
+    farmer = who % puzzle.farmers.size
+    offers = offers_for(board, farmer, puzzle.words[which % puzzle.words.size])
+    board = board.after_giving(farmer, offers[way % offers.size].share)
+  }
+
+  plans = solutions(puzzle)
+  for _ in 0..2 * puzzle.farmers.size {
+    hint = hint_for(board, plans) else break
+    match hint {
+      :try_share(farmer, share) => board.give(farmer, share)
+      :take_back(farmer) => board.take_back(farmer)
+    }
+  }
+
+  expect board.is_solved()
+}

@@ -1,0 +1,42 @@
+import test_tabs { BrowserTab, css, open_tab }
+import ../player { chosen_farmer, give, offers }
+
+with test_tabs
+
+fn hints(tab: BrowserTab) -> List<Text> { tab.texts(css(".hint")) }
+
+test "a hint picks out a farmer and a word, and goes at the next move" {
+  tab = open_tab("/")
+  give(tab, "RING", "11 to 16")
+  tab.click("Amina")
+  tab.click("Hint")
+  tab.click("Hint")
+  expect hints(tab) == ["Try HAT for Bashir, from 7 to 9."]
+  expect chosen_farmer(tab) == "Bashir" and offers(tab)[0] == "7 to 9 3 hours Just right"
+  tab.click(css(".offer.suits"))
+  expect hints(tab) == []
+}
+
+test "a hint says when the player is at a dead end" {
+  tab = open_tab("/")
+  give(tab, "WATERMELON", "6 to 2")
+  tab.press("h")
+  expect hints(tab) == ["You can’t water everyone from here. Take back Amina’s word."]
+}
+
+test "once a day is watered, the hints lead to the finest harvest, and then stop" {
+  tab = open_tab("/")
+  give(tab, "RING", "11 to 16")
+  give(tab, "HAT", "7 to 9")
+  tab.click("Hint")
+  expect hints(tab) == ["You can’t reach the finest harvest from here. Take back Amina’s word."]
+  tab.click("Clear")
+  for _ in 0..2 {
+    tab.click("Hint")
+    tab.click(css(".offer.suits"))
+  }
+
+  expect tab.is_visible("The finest harvest") and tab.is_disabled("Hint")
+  tab.press("h")
+  expect hints(tab) == []
+}
