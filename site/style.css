@@ -28,8 +28,3 @@ html, body { background: var(--sand) }
 
 .panel { padding: 14px 16px 16px; border: 1px solid var(--stone); border-radius: 14px; background: var(--paper) }
 .panel h2 { margin: 0 0 10px; font-size: 1.15rem }
-
-dialog.sheet-of-paper { width: min(44rem, 100vw - 24px); max-width: none; background: var(--paper) }
-dialog.sheet-of-paper > * { margin-block-end: 0 }
-dialog.sheet-of-paper header { display: flex; align-items: center; justify-content: space-between }
-dialog.sheet-of-paper h2 { margin: 0; font-size: 1.5rem }

@@ -10,13 +10,16 @@ import ./views/basket { Basket, Offers }
 import ./views/dial { Dial }
 import ./views/farmers { Farmers }
 import ./views/harvest { Harvest }
+import ./views/help { Help }
 import ./views/hint { HintNote }
 import ./views/toolbar { Toolbar, carry_out, commands }
 import ./views/wording { day_text }
 
 const config = site.Config { base: "./" }
 
-var shows_almanac = false
+type Leaflet = almanac | help
+
+var open_leaflet: Leaflet? = none
 
 view Page() {
   live named_day = day_named(router.query("day"), router.query("date"))
@@ -31,8 +34,11 @@ view Page() {
   day = @named_day else return
 
   <DayScreen day={day} key={day}/>
-  if @shows_almanac {
-    <Almanac current={day} on.close={@shows_almanac = false}/>
+  if @open_leaflet is some(leaflet) {
+    match leaflet {
+      :almanac => <Almanac current={day} on.close={@open_leaflet = none}/>
+      :help => <Help on.close={@open_leaflet = none}/>
+    }
   }
 }
 
@@ -47,7 +53,10 @@ view DayScreen(day: Day) {
   >
     <header>
       <h1>"Hours at the Spring"</h1>
-      <button class="ghost" on.click={@shows_almanac = true}>
+      <button class="ghost" on.click={@open_leaflet = :help}>
+        <Icon name={icons.book_open}/><span class="label">"How to play"</span>
+      </button>
+      <button class="ghost" on.click={@open_leaflet = :almanac}>
         <Icon name={icons.calendar_days}/><span class="label">"Almanac"</span>
       </button>
     </header>

@@ -1,24 +1,17 @@
 // A dialog that lists the days there are to play.
-import icons { Icon }
 import time { Date }
-import widgets/dialog
 import ../days { Day, local_date, season_days }
 import ../progress { medal_of }
 import ./harvest { MedalMark }
+import ./leaflet { Leaflet }
 import ./wording { day_text }
 
 pub view Almanac(current: Day, on.close) {
   var today = local_date()
-  live past_week =
-    List.filled_by(6, days_ago => @today.plus_days(-days_ago)).filter_map(date => date)
+  live recent_dates =
+    List.filled_by(8, days_ago => @today.plus_days(-days_ago)).filter_map(date => date)
 
-  <dialog.Dialog class="sheet-of-paper" aria-label="Almanac" on.close={on.close()}>
-    <header>
-      <h2>"Almanac"</h2>
-      <button class="ghost icon" aria-label="Close" on.click={on.close()}>
-        <Icon name={icons.x}/>
-      </button>
-    </header>
+  <Leaflet title="Almanac" on.close={on.close()}>
     <h3>"The dry season"</h3>
     <div class="days">
       for day in season_days key day {
@@ -32,7 +25,7 @@ pub view Almanac(current: Day, on.close) {
     </div>
     <h3>"The daily spring"</h3>
     <div class="days">
-      for date in @past_week key date {
+      for date in @recent_dates key date {
         day = Day.dated(date)
         <DayLink
           day={day}
@@ -42,7 +35,7 @@ pub view Almanac(current: Day, on.close) {
         />
       }
     </div>
-  </dialog.Dialog>
+  </Leaflet>
 }
 
 view DayLink(day: Day, title: Str, is_current: Bool, on.pick) {
@@ -56,5 +49,9 @@ view DayLink(day: Day, title: Str, is_current: Bool, on.pick) {
 const weekdays = ["Monday", "Tuesday", "Wednesday", "Thursday", "Friday", "Saturday", "Sunday"]
 
 fn weekday_text(date: Date, today: Date) -> Text {
-  if date == today { "Today" } else { weekdays[date.weekday() - 1] }
+  match today.day_number() - date.day_number() {
+    0 => "Today"
+    7 => "A week ago"
+    else => weekdays[date.weekday() - 1]
+  }
 }

@@ -28,3 +28,13 @@ test "an address that names no day opens the first" {
   tab = open_tab(each("/?day=99", "/?date=soon"))
   expect tab.texts(css("hgroup h2")) == ["Day 1 First water"]
 }
+
+test "the almanac lists a week of dates, the latest first" {
+  // The simulated browser's clock starts on Monday, March 1, 2027.
+  tab = open_tab("/")
+  tab.click("Almanac")
+  days = tab.texts(css(".day"))
+  expect days.size == 20 and days[11] == "Day 12 Before the rains"
+  expect days[12] == "Mar 1, 2027 Today" and days[13] == "Feb 28, 2027 Sunday"
+  expect days[19] == "Feb 22, 2027 A week ago"
+}

@@ -42,7 +42,9 @@ pub view Offers(play: game) {
       </div>
     </section>
   } else {
-    <p class="prompt">"Pick a word to see where it fits on the dial."</p>
+    <p class="prompt">
+      "Give every farmer a word that claims the right hours for their crop. Pick one to see where it fits."
+    </p>
   }
 }
 

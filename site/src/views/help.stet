@@ -1,0 +1,59 @@
+// The rules of the game, for the player.
+import widgets/shortcuts
+import ./harvest { MedalMark }
+import ./leaflet { Leaflet }
+import ./toolbar { commands }
+
+pub view Help(on.close) {
+  <Leaflet title="How to play" on.close={on.close()}>
+    <p>
+      "The village has one spring, and shares it by the hour. Give every farmer a word, so that each crop gets the water that it needs."
+    </p>
+    <figure>
+      <Example/>
+      <figcaption>
+        "WATER skips the H and the O, but claims them too. That makes seven hours."
+      </figcaption>
+    </figure>
+    <ul>
+      <li>
+        "A word’s letters have to come in order, clockwise, within one turn of the dial. It may pass midnight."
+      </li>
+      <li>
+        "The farmer gets every hour from the first letter to the last, with both included. If the word fits in several ways, you choose."
+      </li>
+      <li>"No hour belongs to two farmers, and no word does. Hours may be left spare."</li>
+      <li>
+        "Some crops need part of their water at night. That’s the dark half of the dial, from hour 18 through hour 5."
+      </li>
+    </ul>
+    <h3>"Medals"</h3>
+    <p class="prize"><MedalMark medal={:watered}/>"Make every plot thrive."</p>
+    <p class="prize"><MedalMark medal={:finest}/>"Do it with as many letters as the day allows."</p>
+    <div class="wide-only">
+      <h3>"Keys"</h3>
+      <shortcuts.Sheet commands={commands}/>
+    </div>
+  </Leaflet>
+}
+
+view Example() {
+  <svg
+    viewBox="0 0 396 62"
+    role="img"
+    aria-label="The letters U W H A T O E R S, with W to R claimed"
+  >
+    for i, letter in "UWHATOERS".chars.list() key i {
+      <g
+        transform="translate({22 + 44 * i} 40)"
+        class.claimed={1 <= i <= 7}
+        class.spelled={"WATER".chars.has(letter)}
+      >
+        <rect x="-21" y="-22" width="42" height="44" rx="5"/>
+        <circle r="16"/>
+        <text>"{letter}"</text>
+      </g>
+    }
+    <path d="M 50 7 H 346"/>
+  </svg>
+}
