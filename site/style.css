@@ -17,7 +17,8 @@
 }
 
 h2, h3 { font-family: var(--font-heading) }
-html, body { background: var(--sand) }
+html { background: var(--sand) }
+body { background: none }
 
 /* Each farmer has a color: --own is a fill for white text, and --own-text is for text on the page. */
 .color-0 { --own: #b9472c; --own-text: light-dark(#b03f25, #ff9f85) }

@@ -8,7 +8,7 @@ main {
   grid-template:
     "village heading choices" auto
     "village spring choices" 1fr
-    / minmax(280px, 330px) minmax(380px, 1fr) minmax(260px, 330px);
+    / clamp(280px, 23vw, 340px) 1fr clamp(270px, 24vw, 350px);
   gap: 10px 24px;
 }
 

@@ -13,6 +13,7 @@ import ./views/harvest { Harvest }
 import ./views/help { Help }
 import ./views/hint { HintNote }
 import ./views/toolbar { Toolbar, carry_out, commands }
+import ./views/valley { Valley }
 import ./views/wording { day_text }
 
 const config = site.Config { base: "./" }
@@ -51,6 +52,7 @@ view DayScreen(day: Day) {
     class="page"
     on.keydown={if @listener.press(event, commands) is some(order) { carry_out(@play, order) }}
   >
+    <Valley board={@play.board}/>
     <header>
       <h1>"Hours at the Spring"</h1>
       <button class="ghost" on.click={@open_leaflet = :help}>

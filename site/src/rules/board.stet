@@ -133,6 +133,10 @@ pub fn Board.is_solved(self) -> Bool {
   true
 }
 
+pub fn Board.thriving_count(self) -> Int {
+  List.filled_by(@shares.size, farmer => @health_of(farmer)).count(health => health == :thriving)
+}
+
 pub fn Board.spare_hours(self) -> Int {
   hours_in_day - @shares.sum(entry => entry?.stretch.hours() else 0)
 }

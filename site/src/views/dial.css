@@ -29,6 +29,7 @@ text { dominant-baseline: central }
 .stream path { fill: none }
 .stream text { fill: white; font-size: 19px; font-weight: 700; letter-spacing: 0.04em }
 .flow-line { stroke: var(--own); stroke-width: 30; stroke-linecap: round; stroke-dasharray: 1 2 }
+.current { stroke: white; stroke-width: 2.5; stroke-linecap: round; stroke-dasharray: 20 9 3 28; opacity: 0.6 }
 
 .water { fill: var(--water); stroke: var(--stone); stroke-width: 7 }
 .pool text { fill: white }
@@ -38,12 +39,17 @@ text { dominant-baseline: central }
 
 @media (prefers-reduced-motion: no-preference) {
   .flow-line { animation: pour 0.6s ease-out }
+  .current { animation: run 1.4s linear infinite }
   .ripple { animation: ripple 5s ease-out infinite }
   .ripple.late { animation-delay: 2.5s }
 }
 
 @keyframes pour {
   from { stroke-dashoffset: 1 }
+}
+
+@keyframes run {
+  to { stroke-dashoffset: -60 }
 }
 
 @keyframes ripple {

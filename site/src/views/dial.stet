@@ -67,6 +67,12 @@ view Stream(play: game, farmer: Int, stretch: Stretch) {
   // The farmer's card does the same as this click, for the keyboard.
   <g class="stream color-{farmer}" role="presentation" on.click={play.choose_farmer(farmer)}>
     <path class="flow-line" d={@path} pathLength="1"/>
+    if play.medal is not none {
+      <g class="current">
+        <path d={arc(channel_radius - 11.0, @from + 0.3, @to - 0.3)}/>
+        <path d={arc(channel_radius + 11.0, @from + 0.3, @to - 0.3)}/>
+      </g>
+    }
     <path id="baseline-{farmer}" d={@baseline}/>
     <text>
       <textPath href="#baseline-{farmer}" startOffset="50%">
