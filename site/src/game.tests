@@ -93,3 +93,19 @@ test "the game can be played when nothing can be saved" {
   give(tab, "FIG", "13 to 16")
   expect shares(tab) == ["WATER 6 hours", "FIG 4 hours"]
 }
+
+test "a word fades when other farmers hold some of each of its stretches" {
+  tab = open_tab("/")
+  give(tab, "WATER", "6 to 11")
+  expect tab.texts(css(".crowded-out")) == ["HAT", "RING", "WATERMELON"]
+  tab.click("Amina")
+  expect tab.texts(css(".crowded-out")) == []
+}
+
+test "a crop that wants night water is scorched by enough hours of daylight" {
+  tab = open_tab("/?day=2")
+  give(tab, "GROUND", "14 to 20")
+  expect shares(tab)[0] == "GROUND 7 hours, 3 at night"
+  expect verdicts(tab) == ["Scorched: 2 night hours short"]
+    and tab.count(css(".plot.scorched")) == 1
+}

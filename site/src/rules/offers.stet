@@ -37,3 +37,8 @@ pub fn next_in_need(board: Board, start: Int) -> Int? {
   order.first_where(farmer => board.shares[farmer] is none)
     else order.first_where(farmer => board.health_of(farmer) != :thriving)
 }
+
+// Whether any of the word's stretches is still open to this farmer.
+pub fn has_room_for(board: Board, farmer: Int, word: Word) -> Bool {
+  offers_for(board, farmer, word).any(offer => offer.refusal is none)
+}

@@ -10,7 +10,7 @@ test "the almanac opens another day, with nothing carried over, and Back returns
   tab.click("Almanac")
   tab.click("Day 2 Past midnight")
   expect tab.texts(css("hgroup h2")) == ["Day 2 Past midnight"] and tab.count(css("dialog")) == 0
-  expect tab.texts(css(".need")) == ["6–7 hours 5 at night", "8–9 hours", "6–7 hours"]
+  expect tab.texts(css(".need")) == ["6–7 hours 5+ at night", "8–9 hours", "6–7 hours"]
   expect shares(tab) == ["No water yet", "No water yet", "No water yet"]
   expect chosen_farmer(tab) == "Dalia" and offers(tab) == []
   tab.back()

@@ -14,6 +14,7 @@
 }
 
 .word:hover { border-color: var(--own-text) }
+.word.crowded-out { border-style: dashed; background: none; box-shadow: none; color: var(--muted-foreground) }
 .word.given { background: var(--own); border-color: var(--own); color: white; box-shadow: none }
 .word[aria-pressed="true"] { border-color: var(--own-text); box-shadow: 0 0 0 2px var(--own-text) }
 

@@ -1,6 +1,6 @@
 // The words that may be given out, and the stretches that the chosen one offers.
 import ../game { game }
-import ../rules/offers { Offer }
+import ../rules/offers { Offer, has_room_for }
 import ../rules/spelling { Word }
 import ./wording { amount_text, ends_text, verdict_text }
 
@@ -22,6 +22,7 @@ view WordButton(play: game, word: Word) {
   <button
     class="plain word color-{@holder else play.farmer}"
     class.given={@holder is not none}
+    class.crowded-out={@holder is none and not has_room_for(play.board, play.farmer, word)}
     aria-pressed={play.word == word}
     on.pointerenter={if not event.touch { play.glance_at(word) }}
     on.pointerleave={play.glance_at(none)}

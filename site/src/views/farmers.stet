@@ -29,7 +29,7 @@ view FarmerCard(play: game, index: Int) {
       <span class="need" id="need-{index}">
         <span><Icon name={icons.droplet}/>{need_text(@farmer.crop)}</span>
         if @farmer.crop.at_night > 0 {
-          " " <span><Icon name={icons.moon}/>"{@farmer.crop.at_night} at night"</span>
+          " " <span><Icon name={icons.moon}/>"{@farmer.crop.at_night}+ at night"</span>
         }
       </span>
       <span class="getting" id="getting-{index}">
