@@ -8,8 +8,8 @@
 
   --sand: light-dark(#f7edd9, #191a2b);
   --paper: light-dark(#fffaf0, #25263c);
-  --stone: light-dark(#e6d2ab, #565068);
-  --stone-edge: light-dark(#bfa271, #37344b);
+  --stone: light-dark(#e6d2ab, #47425c);
+  --stone-edge: light-dark(#bfa271, #6b6584);
   --tablet: light-dark(#fffdf8, #31324c);
   --water: #177585;
   --good: light-dark(#256b2c, #8fd694);
@@ -29,3 +29,8 @@ body { background: none }
 
 .panel { padding: 14px 16px 16px; border: 1px solid var(--stone); border-radius: 14px; background: var(--paper) }
 .panel h2 { margin: 0 0 10px; font-size: 1.15rem }
+
+@media (max-width: 699px) {
+  .panel { padding: 10px }
+  .panel h2 { margin-bottom: 6px; font-size: 1rem }
+}

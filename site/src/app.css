@@ -20,3 +20,26 @@ hgroup p { margin: 2px auto 0; max-width: 36rem; color: var(--muted-foreground);
 .village { grid-area: village }
 .spring { grid-area: spring; justify-self: center; width: min(100%, max(100dvh - 200px, 420px)) }
 .choices { grid-area: choices; display: grid; align-content: start; gap: 10px }
+
+/* On a tablet the farmers stand in a row, above the dial and the words. */
+@media (max-width: 1079px) {
+  main { grid-template: "heading heading" auto "village village" auto "spring choices" 1fr / 3fr 2fr; gap: 12px 20px }
+  .village { min-width: 0 }
+}
+
+@media (max-width: 699px) {
+  .page { padding: 0 10px 24px }
+  header { height: 48px; gap: 0 }
+  h1 { font-size: 1.15rem }
+  .label { position: absolute; width: 1px; height: 1px; overflow: hidden; clip-path: inset(50%) }
+
+  main { grid-template: "heading" "village" "spring" "choices" / minmax(0, 1fr); gap: 8px }
+  hgroup h2 { font-size: 1.25rem }
+  hgroup small { font-size: 0.9rem }
+  hgroup p { font-size: 0.8125rem; line-height: 1.35 }
+
+  .spring { width: min(100%, 460px) }
+
+  /* Without this the page would get shorter at each gift, and jump under the player's finger. */
+  .choices { min-height: 340px; gap: 8px }
+}

@@ -1,5 +1,5 @@
-import test_tabs { css, open_tab }
-import ./player { offers, pick }
+import test_tabs { css, open_blank_tab, open_tab, role }
+import ./player { give, offers, pick, pool, shares }
 
 with test_tabs
 
@@ -18,4 +18,27 @@ test "the rules can be read in the middle of a move" {
     and tab.count(css("figure .claimed")) == 7
   tab.press("escape")
   expect tab.count(css("dialog")) == 0 and offers(tab).size == 2
+}
+
+test "the fullest day fits a phone, a tablet and a laptop" {
+  tab = open_tab("/?day=10")
+  give(tab, "TENDER", "20 to 14")
+  pick(tab, "ORE")
+  for width in [320, 390, 700, 1080, 1440] {
+    tab.resize(width, 800)
+    expect not tab.overflows_horizontally(css("html"))
+    for farmer in 0..5 {
+      expect not tab.overflows_horizontally(css(".color-{farmer} .choose"))
+    }
+  }
+}
+
+test "a day can be played with a finger" {
+  tab = open_blank_tab()
+  tab.add_touch_screen()
+  tab.visit("/")
+  tab.tap(role(:button, "WATER"))
+  tab.tap(css(".offer"))
+  expect shares(tab) == ["WATER 6 hours", "No water yet"] and pool(tab) == "18 spare"
+  expect tab.count(css(".ribbon")) == 0
 }

@@ -42,3 +42,8 @@
 .offer.suits .verdict { color: var(--good); font-weight: 600 }
 
 .prompt { margin: 0; padding: 10px 16px; color: var(--muted-foreground); font: italic 1.05rem var(--font-heading) }
+
+@media (max-width: 699px) {
+  .words { gap: 6px 5px }
+  .word { padding: 7px 8px; font-size: 0.9rem; letter-spacing: 0.03em }
+}

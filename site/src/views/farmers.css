@@ -39,3 +39,22 @@
 .verdict.good { color: var(--good); font-weight: 600 }
 
 .take-back { position: absolute; top: 4px; right: 4px }
+
+@media (max-width: 1079px) {
+  .farmers { grid-auto-flow: column; grid-auto-columns: minmax(0, 150px); justify-content: center; gap: 6px }
+  .choose { grid-template: auto auto auto 1fr / minmax(0, 1fr); padding: 4px; text-align: center }
+  .picture { grid-row: auto; aspect-ratio: 100 / 76; min-height: 0 }
+  .need { justify-content: center }
+  .take-back { top: 6px; right: 6px; border: 1px solid var(--stone-edge); border-radius: 50%; background: var(--paper) }
+}
+
+@media (max-width: 699px) {
+  .farmers { grid-auto-columns: minmax(0, 100px); gap: 5px }
+  .choose { padding: 3px; border-radius: 11px; font-size: 0.7rem; line-height: 1.25 }
+  .title { display: grid; font-size: 0.9rem; line-height: 1.1 }
+  .crop { font-size: min(0.78rem, 3.3vw) }
+  .need span { white-space: normal }
+  .need :global(svg), .share span { display: none }
+  .share b { letter-spacing: 0; overflow-wrap: anywhere }
+  .take-back { top: -5px; right: -3px; width: 26px; min-width: 0; height: 26px; min-height: 0; padding: 0 }
+}

@@ -2,3 +2,8 @@
 button { border: 1px solid var(--stone-edge); background: var(--paper) }
 button:enabled:hover { border-color: var(--primary-text) }
 button:disabled { opacity: 1; color: color-mix(in srgb, var(--foreground) 40%, var(--paper)) }
+
+@media (max-width: 699px) {
+  .toolbar { gap: 4px; margin-top: 6px }
+  button { padding-inline: 8px }
+}
