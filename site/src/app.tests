@@ -1,4 +1,4 @@
-import test_tabs { css, open_blank_tab, open_tab, role }
+import test_tabs { BrowserTab, css, open_blank_tab, open_tab, role }
 import ./player { give, offers, pick, pool, shares }
 
 with test_tabs
@@ -41,4 +41,34 @@ test "a day can be played with a finger" {
   tab.tap(css(".offer"))
   expect shares(tab) == ["WATER 6 hours", "No water yet"] and pool(tab) == "18 spare"
   expect tab.count(css(".ribbon")) == 0
+}
+
+// The dial, the cards and the pool are drawn separately, and have to tell the same story.
+fn hours_add_up(tab: BrowserTab) -> Bool {
+  figures = tab.texts(css(".pool text"))
+  if figures.last() != "spare" { return true }
+
+  held = tab.texts(css(".share span")).sum(amount => amount.cut(' ').0.to_int() else -99)
+  tab.count(css(".tile.owned")) == held and figures[0] == "{24 - held}"
+}
+
+test "whatever is clicked, the page doesn't panic and the hours add up to 24" {
+  set_time_limit(120s)
+  tab = open_tab("/?day={each(1, 4, 11)}")
+  for _ in 0..15 {
+    tab.run_random_steps(3)
+    expect hours_add_up(tab)
+  }
+}
+
+test "a day can be played with the keyboard alone" {
+  tab = open_tab("/")
+  tab.press_in(role(:button, "WATER"), "enter")
+  tab.press("tab")
+  tab.press("tab")
+  expect pool(tab) == "6 hours"
+  tab.press("enter")
+  expect shares(tab) == ["WATER 6 hours", "No water yet"] and pool(tab) == "18 spare"
+  tab.press("tab")
+  expect tab.is_focused(role(:button, "FIG"))
 }

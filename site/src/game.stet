@@ -16,9 +16,8 @@ pub helper game(day: Day, puzzle: Puzzle) {
   pub live can_undo = @history.can_undo()
   pub live can_redo = @history.can_redo()
 
-  // After another tab has played, Undo here would erase its moves.
   live saved =
-    storage.slot("shares/{day.save_key()}", List<Share?>(), on.outside_change: @history.clear())
+    storage.slot("shares/{day.save_key()}", List<Share?>(), on.outside_change: follow_other_tab())
 
   pub live board = Board.restored(puzzle, @saved.value)
 
@@ -77,6 +76,7 @@ pub helper game(day: Day, puzzle: Puzzle) {
   // A word that has been given out leads to its farmer, who may move to another of its stretches.
   pub fn choose_word(word: Word) {
     @word = if @word == word { none } else { word }
+    @glanced_word = none
     if @board.holder_of(word) is some(holder) { @farmer = holder }
   }
 
@@ -142,6 +142,12 @@ pub helper game(day: Day, puzzle: Puzzle) {
   fn move_on(from: Int) {
     put_down()
     @farmer = next_in_need(@board, from) else @farmer
+  }
+
+  // After another tab has played, Undo here would erase its moves, and a hint would be unasked for.
+  fn follow_other_tab() {
+    @history.clear()
+    @wants_hint = false
   }
 
   fn keep(shares: List<Share?>) {

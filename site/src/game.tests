@@ -109,3 +109,11 @@ test "a crop that wants night water is scorched by enough hours of daylight" {
   expect verdicts(tab) == ["Scorched: 2 night hours short"]
     and tab.count(css(".plot.scorched")) == 1
 }
+
+test "a hint that another tab has answered doesn't come back unasked" {
+  (tab, other) = (open_tab("/?day=1"), open_tab("/?day=1"))
+  tab.click("Hint")
+  expect tab.count(css(".hint")) == 1
+  give(other, "RING", "11 to 16")
+  expect tab.count(css(".hint")) == 0
+}

@@ -61,3 +61,17 @@ test "pointing at a word or an offer shows it without giving anything" {
   expect hours_of(tab, 0) == "" and pool(tab) == "24 spare"
   expect ribbons(tab).join("") == "RING" and chosen_farmer(tab) == "Amina"
 }
+
+test "a word that's picked by key is drawn, though the pointer rests on another" {
+  tab = open_tab("/")
+  tab.hover("HAT")
+  tab.press_in(css(".word", text: "RING"), "enter")
+  expect ribbons(tab).join("") == "RING"
+}
+
+test "a click on a stream chooses its farmer" {
+  tab = open_tab("/")
+  give(tab, "WATER", "6 to 11")
+  tab.click(css(".stream text"))
+  expect chosen_farmer(tab) == "Amina"
+}
