@@ -26,6 +26,7 @@ pub fn solutions(puzzle: Puzzle) -> List<List<Share>> {
   offers = all_offers(puzzle)
   var plans: List<List<Share>> = [[]]
   for count, farmer in puzzle.farmers {
+    // The plans so far are all the ways to water the farmers so far.
     invariant every plan: List<Share> { plans.has(plan) == waters(puzzle, plan, count) }
 
     suitable = offers.filter(share => farmer.crop.health_on(share.stretch) == :thriving)

@@ -67,8 +67,6 @@ pub fn stretches_for(dial: Dial, word: Word) -> List<Stretch> {
 
   var found = List<Stretch>()
   for first in 0..hours_in_day {
-    invariant lists_fits_before(dial, word, found, first, 0)
-
     if dial[first] != word[0] { continue }
     for last in 0..hours_in_day {
       invariant lists_fits_before(dial, word, found, first, last)
