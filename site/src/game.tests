@@ -117,3 +117,11 @@ test "a hint that another tab has answered doesn't come back unasked" {
   give(other, "RING", "11 to 16")
   expect tab.count(css(".hint")) == 0
 }
+
+test "a refusal names the farmer who is in the way" {
+  tab = open_tab("/")
+  tab.click("Bashir")
+  give(tab, "HAT", "7 to 9")
+  pick(tab, "WATER")
+  expect offers(tab) == ["6 to 11 6 hours Runs into Bashir’s hours"]
+}

@@ -75,3 +75,22 @@ test "a click on a stream chooses its farmer" {
   tab.click(css(".stream text"))
   expect chosen_farmer(tab) == "Amina"
 }
+
+test "a stretch that passes midnight is drawn clockwise, through the bottom of the dial" {
+  tab = open_tab("/?day=2")
+  pick(tab, "MARCH")
+
+  // The ribbon joins the middles of hours 21 and 2, and its C is on hour 1.
+  expect tab.attribute(css(".ribbon .edge"), "d") == "M 95.6 124.6 A 157 157 0 0 1 -95.6 124.6"
+  expect tab.attribute(css(".ribbon text", text: "C"), "transform") == "translate(-60.1 145)"
+  tab.click(css(".offer"))
+  expect tab.attribute(css(".flow-line"), "d") == "M 182.5 207 A 276 276 0 0 1 -182.5 207"
+}
+
+test "a letter sits in the middle of its hour" {
+  tab = open_tab("/")
+
+  // Hour 6 has the dial's only W, just above the horizon on the left.
+  expect tab.attribute(css(".tile > g", text: "W"), "transform") == "translate(-205.2 -27)"
+  expect tab.attribute(css(".numeral", text: "6"), "transform") == "translate(-240.9 -31.7)"
+}

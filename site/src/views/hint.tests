@@ -40,3 +40,11 @@ test "once a day is watered, the hints lead to the finest harvest, and then stop
   tab.press("h")
   expect hints(tab) == []
 }
+
+test "a hint names the farmer whose word is wrong, and spares one whose word is right" {
+  tab = open_tab("/")
+  give(tab, "WATER", "6 to 11")
+  give(tab, "MOON", "18 to 2")
+  tab.click("Hint")
+  expect hints(tab) == ["You can’t water everyone from here. Take back Bashir’s word."]
+}
