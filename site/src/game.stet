@@ -48,6 +48,7 @@ pub helper game(day: Day, puzzle: Puzzle) {
   var glanced_word: Word? = none
   var pointed_share: Share? = none
 
+  // A word that has been given out is judged for its holder, since picking it leads to them.
   pub live drawn_offers: List<Offer> = if @glanced_word is some(word) {
     offers_for(@board, @board.holder_of(word) else @farmer, word)
   } else {

@@ -5,8 +5,8 @@ import ./crops { Health }
 import ./puzzle { Share }
 import ./spelling { Word, fits, stretches_for }
 
-// `health` is how the farmer's crop would fare on this share.
-pub data Offer { share: Share, health: Health, refusal: Refusal? }
+// `farmer` is who the offer is judged for, and `health` is how their crop would fare on this share.
+pub data Offer { farmer: Int, share: Share, health: Health, refusal: Refusal? }
 
 // A stretch that's refused, or that would ruin the crop, is still listed.
 pub fn offers_for(board: Board, farmer: Int, word: Word) -> List<Offer> {
@@ -17,7 +17,8 @@ pub fn offers_for(board: Board, farmer: Int, word: Word) -> List<Offer> {
   }
 
   claim every offer in result {
-    offer.share.word == word
+    offer.farmer == farmer
+      and offer.share.word == word
       and offer.refusal == board.refusal(farmer, offer.share)
       and offer.health == board.puzzle.farmers[farmer].crop.health_on(offer.share.stretch)
   }
@@ -25,7 +26,7 @@ pub fn offers_for(board: Board, farmer: Int, word: Word) -> List<Offer> {
   crop = board.puzzle.farmers[farmer].crop
   stretches_for(board.puzzle.dial, word).map(stretch => {
     share = Share { word, stretch }
-    Offer { share, health: crop.health_on(stretch), refusal: board.refusal(farmer, share) }
+    Offer { farmer, share, health: crop.health_on(stretch), refusal: board.refusal(farmer, share) }
   })
 }
 

@@ -53,7 +53,7 @@ view OfferButton(play: game, offer: Offer) {
   live stretch = offer.share.stretch
 
   <button
-    class="plain offer color-{play.farmer}"
+    class="plain offer color-{offer.farmer}"
     class.suits={offer.refusal is none and offer.health == :thriving}
     disabled={offer.refusal is not none}
     on.pointerenter={play.point_at(offer.share)}

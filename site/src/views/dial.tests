@@ -1,4 +1,4 @@
-import test_tabs { BrowserTab, css, open_tab }
+import test_tabs { BrowserTab, css, open_tab, role }
 import ../player { chosen_farmer, give, pick, pool, shares }
 
 with test_tabs
@@ -93,4 +93,23 @@ test "a letter sits in the middle of its hour" {
   // Hour 6 has the dial's only W, just above the horizon on the left.
   expect tab.attribute(css(".tile > g", text: "W"), "transform") == "translate(-205.2 -27)"
   expect tab.attribute(css(".numeral", text: "6"), "transform") == "translate(-240.9 -31.7)"
+}
+
+test "a word that's pointed at is drawn in the color of the farmer that it's judged for" {
+  tab = open_tab("/")
+  give(tab, "WATER", "6 to 11")
+  expect chosen_farmer(tab) == "Bashir"
+
+  // These six hours suit Amina's barley, and would flood Bashir's olives.
+  tab.hover(role(:button, "WATER"))
+  expect tab.count(css(".ribbon")) == 1 and tab.count(css(".ribbon.suits.color-0")) == 1
+
+  // Nobody holds FIG, so it's judged for Bashir. Its four hours would leave the barley dry.
+  tab.hover(role(:button, "FIG"))
+  expect tab.count(css(".ribbon.color-1")) == 2 and tab.count(css(".ribbon.suits")) == 1
+
+  give(tab, "FIG", "13 to 16")
+  tab.click("Amina")
+  tab.hover(role(:button, "FIG"))
+  expect tab.count(css(".ribbon.color-1")) == 2 and tab.count(css(".ribbon.suits")) == 1
 }

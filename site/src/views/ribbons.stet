@@ -28,7 +28,7 @@ view Ribbon(play: game, offer: Offer, radius: F64, width: F64) {
 
   // The list of offers does the same as this, for the keyboard.
   <g
-    class="ribbon color-{play.farmer}"
+    class="ribbon color-{offer.farmer}"
     role="presentation"
     class.suits={offer.health == :thriving}
     class.refused={offer.refusal is not none}
