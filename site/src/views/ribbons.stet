@@ -7,21 +7,20 @@ import ./geometry { arc, middle_of, placed_at }
 const outer_edge = 174.0
 const room = 116.0
 const widest_lane = 34.0
+const widest_gap = 4.0
 
 pub view Ribbons(play: game) {
   live lane = min(widest_lane, room / F64(max(play.drawn_offers.size, 1)))
 
   for i, offer in play.drawn_offers key i {
-    <Ribbon
-      play={play}
-      offer={offer}
-      radius={outer_edge - @lane * (F64(i) + 0.5)}
-      width={@lane - 4.0}
-    />
+    <Ribbon play={play} offer={offer} radius={outer_edge - @lane * (F64(i) + 0.5)} lane={@lane}/>
   }
 }
 
-view Ribbon(play: game, offer: Offer, radius: F64, width: F64) {
+view Ribbon(play: game, offer: Offer, radius: F64, lane: F64) {
+  // The gap narrows with the lane, so that there's some ribbon left however many ways a word fits.
+  live gap = min(widest_gap, lane / 4.0)
+  live width = lane - @gap
   live stretch = offer.share.stretch
   live path =
     arc(radius, middle_of(@stretch.first), middle_of(@stretch.first + @stretch.hours() - 1))
@@ -37,10 +36,10 @@ view Ribbon(play: game, offer: Offer, radius: F64, width: F64) {
     on.pointerleave={play.point_at(none)}
     on.click={play.give(offer.share)}
   >
-    <path class="edge" d={@path} stroke-width={width}/>
-    <path class="cloth" d={@path} stroke-width={width - 4.0}/>
+    <path class="edge" d={@path} stroke-width={@width}/>
+    <path class="cloth" d={@path} stroke-width={@width - @gap}/>
     for i, hour in offer.share.letter_hours(play.board.puzzle.dial) key i {
-      <text transform={placed_at(radius, middle_of(hour))} font-size={width * 0.66}>
+      <text transform={placed_at(radius, middle_of(hour))} font-size={@width * 0.66}>
         "{Char(offer.share.word[i])}"
       </text>
     }

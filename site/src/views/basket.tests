@@ -1,0 +1,61 @@
+import test_tabs { BrowserTab, css, open_tab }
+import ../player { offers, pick }
+
+with test_tabs
+
+fn listed_ends(tab: BrowserTab) -> List<Text> { tab.texts(css(".offer .ends")) }
+
+// This dial has E on hours 1, 9, 10 and 23, R on 2, 16 and 19, and A on 3, 11 and 20.
+const era_ends: List<Text> = [
+  "1 to 3", "23 to 3", "1 to 11", "10 to 20", "9 to 20", "23 to 11", "10 to 3", "9 to 3", "1 to 20",
+  "23 to 20",
+]
+
+test "a word that fits ten ways has all ten in the list, shortest first, and on the dial" {
+  tab = open_tab("/?date=2027-03-30")
+  pick(tab, "ERA")
+  expect tab.is_visible("ERA fits 10 ways") and listed_ends(tab) == era_ends
+  expect offers(tab).last() == "23 to 20 22 hours, 10 at night Flooded: 13 hours over"
+  expect tab.texts(css(".ribbon text")).join("") == "ERA".repeat(10)
+
+  tab.press("escape")
+  tab.hover(css("h1"))
+  expect tab.count(css(".ribbon")) == 0
+  tab.hover("ERA")
+  expect tab.count(css(".ribbon")) == 10
+}
+
+test "each of the ten can be given, on a phone too" {
+  tab = open_tab("/?date=2027-03-30")
+  tab.resize(each(390, 1440), 800)
+  for i, hours in [3, 5, 11, 11, 12, 13, 18, 19, 20, 22] {
+    pick(tab, "ERA")
+    tab.click(css(".offer .ends", text: era_ends[i]))
+    expect tab.texts(css(".stream text")) == ["Idris · {hours}"]
+  }
+}
+
+// No word fits in more ways than this one, on any date from 2026 to 2105.
+test "a word that fits 56 ways has them all listed, and a ribbon of some width for each" {
+  tab = open_tab("/?date=2060-10-24")
+  pick(tab, "EWE")
+
+  // EWE runs from any E to any other that lies beyond a W. The Ws are on hours 9 and 22.
+  before_w: List<Int> = [1, 3, 5, 8]
+  after_w: List<Int> = [10, 11, 16, 18, 21]
+  var expected = List<Text>()
+  for first in before_w + after_w {
+    for last in before_w + after_w {
+      if last < first or before_w.has(first) != before_w.has(last) {
+        expected.push("{first} to {last}")
+      }
+    }
+  }
+
+  expect expected.size == 56 and listed_ends(tab).sorted() == expected.sorted()
+  expect tab.count(css(".ribbon")) == 56
+
+  // A browser ignores a negative size, and draws with its default.
+  expect tab.count(css(`.ribbon [stroke-width^="-"], .ribbon [font-size^="-"]`)) == 0
+  expect tab.count(css(".ribbon [stroke-width]")) == 2 * 56
+}
