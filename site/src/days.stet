@@ -23,6 +23,11 @@ pub fn Day.save_key(self) -> Text {
   }
 }
 
+// No day's shares or medal can be saved over another's.
+pub proof fn days_are_saved_apart(a: Day, b: Day) {
+  claim (a.save_key() == b.save_key()) == (a == b)
+}
+
 pub fn Day.address(self) -> Href {
   match self {
     :season(number) => "?day={number}"

@@ -86,6 +86,17 @@ test "two tabs can't give out the same hour" {
   expect shares(tab) == ["WATER 6 hours", "FIG 4 hours"]
 }
 
+test "when two tabs give out the same hour at once, the later move wins in both" {
+  (tab, other) = (open_tab("/?day=1"), open_tab("/?day=1"))
+  other.click("Bashir")
+  water = `[{"word":"WATER","stretch":{"first":6,"last":11}},null]`
+  other.store(:local, "shares/day-1", water, is_heard: false)
+  expect shares(tab)[0] == "WATER 6 hours" and shares(other)[0] == "No water yet"
+
+  give(other, "RING", "11 to 16")
+  expect shares(tab) == ["No water yet", "RING 6 hours"] and shares(other) == shares(tab)
+}
+
 test "the game can be played when nothing can be saved" {
   tab = open_tab("/?day=1")
   tab.set_storage_full(true)

@@ -1,0 +1,64 @@
+import test_tabs { BrowserTab, css, open_blank_tab, open_tab }
+import ./player { give, shares }
+
+with test_tabs
+
+// Each day that has a medal in the almanac, as in "Day 1: finest".
+fn medals_won(tab: BrowserTab) -> List<Text> {
+  tab.click("Almanac")
+  var won = List<Text>()
+  for medal in Medal.all {
+    won += tab.texts(css(".day:has(.{medal.name}) small")).map(day => "{day}: {medal.name}")
+  }
+
+  tab.click("Close")
+  won
+}
+
+test "each date has its own shares and its own medal" {
+  tab = open_tab("/?date=2027-03-01")
+  give(tab, "FEN", "19 to 1")
+  give(tab, "MUG", "9 to 11")
+  give(tab, "CANAL", "12 to 18")
+  give(tab, "WORM", "2 to 5")
+  expect medals_won(tab) == ["Mar 1, 2027: watered"]
+
+  tab.click("Play the day before")
+  give(tab, "SKY", "8 to 10")
+  expect shares(tab)[..2] == ["SKY 3 hours", "No water yet"]
+
+  tab.visit("/?date=2027-03-01")
+  expect tab.texts(css(".share b")) == ["FEN", "MUG", "CANAL", "WORM"]
+  tab.click("Clear")
+  tab.visit("/?date=2027-02-28")
+  expect tab.texts(css(".share b")) == ["SKY"] and medals_won(tab) == ["Mar 1, 2027: watered"]
+}
+
+// Players' browsers hold text like this, so the keys and the format can't change.
+test "shares and medals that an earlier version saved are still read" {
+  tab = open_blank_tab()
+  tab.store(:local, "medals", `{"day-1":"finest","day-3":"watered","2027-02-28":"finest"}`)
+  tab.store(:local, "shares/day-1", `[null,{"word":"FIG","stretch":{"first":13,"last":16}}]`)
+  tab.store(
+    :local,
+    "shares/2027-03-01",
+    `[{"word":"FEN","stretch":{"first":19,"last":1}},null,null,null]`,
+  )
+
+  tab.visit("/")
+  expect tab.address() == "/?day=2"
+  expect medals_won(tab) == ["Day 3: watered", "Day 1: finest", "Feb 28, 2027: finest"]
+  tab.visit("/?day=1")
+  expect shares(tab) == ["No water yet", "FIG 4 hours"]
+  tab.visit("/?date=2027-03-01")
+  expect shares(tab)[..2] == ["FEN 7 hours, 7 at night", "No water yet"]
+}
+
+test "a medal doesn't erase those that another tab has just won" {
+  tab = open_tab("/?day=1")
+  give(tab, "RING", "11 to 16")
+  tab.store(:local, "medals", `{"day-1":"finest","day-2":"watered"}`, is_heard: false)
+  give(tab, "HAT", "7 to 9")
+  tab.reload()
+  expect medals_won(tab) == ["Day 2: watered", "Day 1: finest"]
+}
