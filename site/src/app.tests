@@ -72,3 +72,20 @@ test "a day can be played with the keyboard alone" {
   tab.press("tab")
   expect tab.is_focused(role(:button, "FIG"))
 }
+
+// The page runs the generator as JavaScript, where days.tests runs it as native code.
+test "a date's puzzle is the same in every time zone and language" {
+  (zone, language) = each(("UTC", "en-US"), ("Pacific/Kiritimati", "tr"), ("Pacific/Honolulu", "ar"))
+  tab = open_blank_tab()
+  tab.set_time_zone(zone)
+  tab.set_language(language)
+  tab.visit("/?date=2027-03-01")
+  expect tab.texts(css(".tile .letter")).join("") == "ONWORMTHEMUGCPANEALFEAKD"
+  expect tab.texts(css(".farmer .title"))
+    == ["Dalia melons", "Noor saffron", "Rafa maize", "Tomás lettuces"]
+  expect tab.texts(css(".word")).join(" ")
+    == "CANAL DOOR EARTHEN FED FEN HEMP LEAD LEAK MUG NORTH OREGANO PANEL TUG WORM"
+
+  tab.visit("/?date=1969-12-31")
+  expect tab.texts(css(".tile .letter")).join("") == "ETALPLIATYDERIPBRTAANMMF"
+}

@@ -22,6 +22,9 @@ const handsome_words = 2
 const most_stretches = 4
 
 pub fn generate(seed: Int, farmer_count: FarmerCount) -> Puzzle {
+  // The basket is in alphabetical order, so it doesn't give away which words were planted.
+  claim every i in 1..result.words.size { result.words[i - 1] <= result.words[i] }
+
   var rng = random.new(seed)
   var puzzles = List<Puzzle>()
   for _ in 0..drafts { puzzles.push(draft(edit rng, farmer_count)) }
