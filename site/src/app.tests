@@ -75,7 +75,8 @@ test "a day can be played with the keyboard alone" {
 
 // The page runs the generator as JavaScript, where days.tests runs it as native code.
 test "a date's puzzle is the same in every time zone and language" {
-  (zone, language) = each(("UTC", "en-US"), ("Pacific/Kiritimati", "tr"), ("Pacific/Honolulu", "ar"))
+  (zone, language) =
+    each(("UTC", "en-US"), ("Pacific/Kiritimati", "tr"), ("Pacific/Honolulu", "ar"))
   tab = open_blank_tab()
   tab.set_time_zone(zone)
   tab.set_language(language)

@@ -1,15 +1,16 @@
 // A dialog that lists the days there are to play.
 import time { Date }
-import ../days { Day, local_date, season_days }
+import ../days { Day, season_days }
 import ../progress { medal_of }
+import ../today { calendar }
 import ./harvest { MedalMark }
 import ./leaflet { Leaflet }
 import ./wording { day_text }
 
 pub view Almanac(current: Day, on.close) {
-  var today = local_date()
+  live dates = calendar()
   live recent_dates =
-    List.filled_by(8, days_ago => @today.plus_days(-days_ago)).filter_map(date => date)
+    List.filled_by(8, days_ago => @dates.today.plus_days(-days_ago)).filter_map(date => date)
 
   <Leaflet title="Almanac" on.close={on.close()}>
     <h3>"The dry season"</h3>
@@ -29,7 +30,7 @@ pub view Almanac(current: Day, on.close) {
         day = Day.dated(date)
         <DayLink
           day={day}
-          title={weekday_text(date, @today)}
+          title={weekday_text(date, @dates.today)}
           is_current={day == current}
           on.pick={on.close()}
         />

@@ -1,11 +1,12 @@
 // What the player sees once every plot is thriving.
 import icons { Icon }
-import ../days { Day, local_date }
+import ../days { Day }
 import ../game { game }
 import ../rules/medals { Medal }
+import ../today { calendar }
 
 pub view Harvest(play: game, day: Day, medal: Medal) {
-  var today = local_date()
+  live dates = calendar()
 
   <section class="panel harvest">
     <MedalMark medal={medal}/>
@@ -17,7 +18,7 @@ pub view Harvest(play: game, day: Day, medal: Medal) {
         :finest => "No way of watering everyone has more."
       }
     </p>
-    if day.following(@today) is some(next) {
+    if day.following(@dates.today) is some(next) {
       <a class="button primary" href={next.address()}>
         {invitation(day, next)}<Icon name={icons.arrow_right}/>
       </a>
