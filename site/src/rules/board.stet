@@ -40,6 +40,23 @@ pub fn Board.new(take puzzle: Puzzle) -> Board {
 
 // Plays saved shares again, and leaves out any that the rules refuse, since anyone can edit a save.
 pub fn Board.restored(take puzzle: Puzzle, saved: [Share?]) -> Board {
+  claim result.puzzle == puzzle
+
+  // Every move is saved and read back, so a save that keeps the rules has to come back whole.
+  claim if is_lawful(puzzle, saved) { result.shares == saved }
+
+  // Whatever the save holds, nobody gets a share that it doesn't give them.
+  claim every farmer, entry in result.shares {
+    entry is none or (farmer < saved.size and entry == saved[farmer])
+  }
+
+  // One bad share doesn't cost the others, since a share is left out only if it's refused.
+  claim every farmer in 0..min(saved.size, result.shares.size) {
+    if saved[farmer] is some(share) and result.shares[farmer] is none {
+      not result.allows(farmer, share)
+    }
+  }
+
   var board = Board(puzzle)
   for farmer in 0..min(saved.size, board.shares.size) {
     share = saved[farmer] else continue
@@ -49,12 +66,47 @@ pub fn Board.restored(take puzzle: Puzzle, saved: [Share?]) -> Board {
   board
 }
 
+// Whether these shares keep the rules that a Board's do.
+spec fn is_lawful(puzzle: Puzzle, shares: [Share?]) -> Bool {
+  shares.size == puzzle.farmers.size
+    and every entry in shares {
+      if entry is some(share) { is_on_offer(puzzle, share) }
+    }
+    and every i in 0..shares.size {
+      every j in 0..shares.size {
+        if i != j and shares[i] is some(a) and shares[j] is some(b) { are_apart(a, b) }
+      }
+    }
+}
+
+// That covers every board that can be reached in play.
+pub proof fn any_board_comes_back(board: Board) {
+  claim Board.restored(board.puzzle, board.shares).shares == board.shares
+}
+
+// Whether the rules let this farmer have this share, in place of their own.
+pub spec fn Board.allows(self, farmer: Int, share: Share) -> Bool {
+  is_on_offer(@puzzle, share) and every other in 0..@shares.size {
+    if other != farmer and @shares[other] is some(held) { are_apart(held, share) }
+  }
+}
+
 // Why this farmer can't have this share. Their own share is never in the way, since it's replaced.
 pub fn Board.refusal(self, farmer: Int, share: Share) -> Refusal? {
-  claim (result is none)
-    == (is_on_offer(@puzzle, share) and every other in 0..@shares.size {
-      if other != farmer and @shares[other] is some(held) { are_apart(held, share) }
-    })
+  claim (result is none) == @allows(farmer, share)
+
+  // The reason is true, and the farmer that it names is really in the way.
+  claim (result == :not_on_offer) == not is_on_offer(@puzzle, share)
+  claim if result is some(:word_taken(other)) {
+    other != farmer and 0 <= other < @shares.size and @shares[other]?.word == share.word
+  }
+
+  claim if result is some(:hours_taken(other)) {
+    other != farmer
+      and 0 <= other < @shares.size
+      and @shares[other] is some(held)
+      and any hour in 0..hours_in_day { held.stretch.covers(hour) and share.stretch.covers(hour) }
+  }
 
   if not @puzzle.words.has(share.word) { return :not_on_offer }
   if trace_word(@puzzle.dial, share.word, share.stretch) is none { return :not_on_offer }
@@ -81,6 +133,9 @@ pub fn Board.give(edit self, farmer: Int, take share: Share) {
 
 // The board as it would be with this share given, or as it is if the share is refused.
 pub fn Board.after_giving(self, farmer: Int, share: Share) -> Board {
+  claim result.shares[farmer] == if @allows(farmer, share) { some(share) } else { @shares[farmer] }
+  claim keeps_others(self, result, farmer)
+
   var after = self
   after.give(farmer, share) catch _ { return self }
   after
@@ -102,6 +157,7 @@ spec fn keeps_others(before: Board, after: Board, farmer: Int) -> Bool {
 }
 
 pub fn Board.owner_of(self, hour: Hour) -> Int? {
+  claim if result is some(farmer) { 0 <= farmer < @shares.size }
   claim every farmer in 0..@shares.size {
     (result == farmer) == (@shares[farmer] is some(share) and share.stretch.covers(hour))
   }
@@ -110,6 +166,9 @@ pub fn Board.owner_of(self, hour: Hour) -> Int? {
 }
 
 pub fn Board.holder_of(self, word: Str) -> Int? {
+  claim if result is some(farmer) { 0 <= farmer < @shares.size }
+  claim every farmer, entry in @shares { (result == farmer) == (entry?.word == word) }
+
   @shares.find_where(entry => entry is some(share) and share.word == word)
 }
 
