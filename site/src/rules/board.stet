@@ -200,5 +200,11 @@ pub fn Board.spare_hours(self) -> Int {
   hours_in_day - @shares.sum(entry => entry?.stretch.hours() else 0)
 }
 
-// The player's score.
-pub fn Board.letters(self) -> Int { @shares.sum(entry => entry?.word.size else 0) }
+// This says what the player's score is: a point for each letter of each word that's been given.
+pub spec fn Board.score(self) -> Int { @shares.sum(entry => entry?.word.size else 0) }
+
+pub fn Board.letters(self) -> Int {
+  claim result == @score()
+
+  @shares.sum(entry => entry?.word.size else 0)
+}

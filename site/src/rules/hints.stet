@@ -1,7 +1,7 @@
 // A nudge toward whichever solution is nearest to what the player has done.
 import ./board { Board }
 import ./puzzle { Share }
-import ./solver { letters_in, most_letters }
+import ./solver { letters_in, most_letters, score_of }
 
 pub type Hint = try_share(farmer: Int, share: Share) | take_back(farmer: Int)
 
@@ -44,6 +44,11 @@ fn strays(board: Board, plan: [Share]) -> List<Int> {
 }
 
 pub fn finest_of(plans: [List<Share>]) -> List<List<Share>> {
+  claim every plan: List<Share> {
+    result.has(plan)
+      == (plans.has(plan) and every other in plans { score_of(other) <= score_of(plan) })
+  }
+
   best = most_letters(plans)
   plans.filter(plan => letters_in(plan) == best)
 }

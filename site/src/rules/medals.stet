@@ -1,6 +1,8 @@
 // What a finished day earns.
 import json { Json }
 import ./board { Board }
+import ./puzzle { Puzzle }
+import ./solver { a_solution_wins, a_won_board_is_a_solution, most_letters, score_of, solutions }
 
 pub table Medal | title: Str {
   watered       | "Every plot watered"
@@ -9,16 +11,56 @@ pub table Medal | title: Str {
 
 Medal is Json
 
-// `most_letters` is the best score that the puzzle allows.
-pub fn medal_for(board: Board, most_letters: Int) -> Medal? {
+// `best_score` is the most letters that the puzzle allows.
+pub fn medal_for(board: Board, best_score: Int) -> Medal? {
   claim (result is not none) == board.is_solved()
-  claim (result == :finest) == (board.is_solved() and board.letters() >= most_letters)
+  claim (result == :finest) == (board.is_solved() and board.score() >= best_score)
 
   if not board.is_solved() { return none }
-  if board.letters() >= most_letters { :finest } else { :watered }
+  if board.letters() >= best_score { :finest } else { :watered }
 }
+
+// The finest harvest goes to a won board exactly when no way of watering everyone has more letters.
+pub proof fn the_finest_is_unbeaten(board: Board, best: Int) {
+  require best == most_letters(solutions(board.puzzle))
+  claim (medal_for(board, best) == :finest)
+    == (board.is_solved() and every rival: Board {
+      if wins(rival, board.puzzle) { rival.score() <= board.score() }
+    })
+
+  the_best_score_is_right(board.puzzle, best)
+}
+
+// The score that the player is asked to reach can't be beaten, and can be reached.
+pub proof fn the_best_score_is_right(puzzle: Puzzle, best: Int) {
+  require best == most_letters(solutions(puzzle))
+  claim every board: Board {
+    if wins(board, puzzle) { board.score() <= best }
+  }
+
+  claim if any board: Board { wins(board, puzzle) } {
+    any board: Board { wins(board, puzzle) and board.score() == best }
+  }
+
+  spec plans = solutions(puzzle)
+  prove every board: Board {
+    if wins(board, puzzle) { not plans.is_empty() and board.score() <= best }
+  } by {
+    if wins(board, puzzle) { a_won_board_is_a_solution(board) }
+  }
+
+  prove every plan in plans {
+    any board: Board { wins(board, puzzle) and board.score() == score_of(plan) }
+  } by {
+    a_solution_wins(puzzle, plan)
+  }
+}
+
+spec fn wins(board: Board, puzzle: Puzzle) -> Bool { board.puzzle == puzzle and board.is_solved() }
 
 // Playing a day again never loses its medal.
 pub fn better_of(held: Medal?, won: Medal) -> Medal {
+  claim (result == :finest) == (held == :finest or won == :finest)
+
   if held == :finest { :finest } else { won }
 }

@@ -1,5 +1,5 @@
 // Finds every way to water a village. The best score, the hints and new puzzles all rest on this.
-import ./board { are_apart, is_on_offer }
+import ./board { Board, are_apart, is_on_offer }
 import ./crops { Crop }
 import ./puzzle { Puzzle, Share }
 import ./spelling { stretches_for }
@@ -62,12 +62,72 @@ fn has_room(plan: [Share], share: Share) -> Bool {
   plan.all(held => held.word != share.word and not held.stretch.overlaps(share.stretch))
 }
 
-pub fn letters_in(plan: [Share]) -> Int { plan.sum(share => share.word.size) }
+// What a board that follows this plan would score.
+pub spec fn score_of(plan: [Share]) -> Int { plan.sum(share => share.word.size) }
+
+pub fn letters_in(plan: [Share]) -> Int {
+  claim result == score_of(plan)
+
+  plan.sum(share => share.word.size)
+}
 
 // The highest score that any of these solutions has, or 0 if there are none.
 pub fn most_letters(plans: [List<Share>]) -> Int {
-  claim every plan in plans { letters_in(plan) <= result }
-  claim plans.is_empty() or any plan in plans { letters_in(plan) == result }
+  claim every plan in plans { score_of(plan) <= result }
+  claim plans.is_empty() or any plan in plans { score_of(plan) == result }
 
   plans.map(plan => letters_in(plan)).max() else 0
+}
+
+// Whether the board gives every farmer just the share that the plan does.
+pub spec fn follows(board: Board, plan: [Share]) -> Bool {
+  plan.size == board.shares.size and every farmer, entry in board.shares { entry == plan[farmer] }
+}
+
+// The solver and the board agree on what wins the day, and on the score.
+pub proof fn a_won_board_is_a_solution(board: Board) {
+  require board.is_solved()
+  claim any plan in solutions(board.puzzle) {
+    follows(board, plan) and score_of(plan) == board.score()
+  }
+
+  spec plan = board.shares.filter_map(entry => entry)
+  all_present(board.shares)
+  prove follows(board, plan)
+  prove solutions(board.puzzle).has(plan)
+  scores_agree(board.shares, plan)
+}
+
+pub proof fn a_solution_wins(puzzle: Puzzle, plan: List<Share>) {
+  require solutions(puzzle).has(plan)
+  claim any board: Board {
+    board.puzzle == puzzle
+      and follows(board, plan)
+      and board.is_solved()
+      and board.score() == score_of(plan)
+  }
+
+  spec board = Board.restored(puzzle, plan.map(share => some(share)))
+  prove follows(board, plan)
+  prove board.is_solved()
+  scores_agree(board.shares, plan)
+  prove board.score() == score_of(plan)
+}
+
+proof fn all_present(entries: [Share?]) {
+  require every entry in entries { entry is not none }
+
+  spec plan = entries.filter_map(entry => entry)
+  claim plan.size == entries.size and every i, entry in entries { entry == plan[i] }
+
+  if entries.size > 0 { all_present(entries[..entries.size - 1]) }
+}
+
+proof fn scores_agree(entries: [Share?], plan: [Share]) {
+  require plan.size == entries.size and every i, entry in entries { entry == plan[i] }
+  claim entries.sum(entry => entry?.word.size else 0) == score_of(plan)
+
+  if plan.size > 0 {
+    scores_agree(entries[..plan.size - 1], plan[..plan.size - 1])
+  }
 }
