@@ -94,6 +94,7 @@ pub helper game(day: Day, puzzle: Puzzle) {
       :try_share(farmer, share) => {
         @farmer = farmer
         @word = share.word
+        @glanced_word = none
       }
       :take_back(farmer) => @farmer = farmer
     }

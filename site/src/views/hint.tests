@@ -48,3 +48,12 @@ test "a hint names the farmer whose word is wrong, and spares one whose word is 
   tab.click("Hint")
   expect hints(tab) == ["You can’t water everyone from here. Take back Bashir’s word."]
 }
+
+test "a hint that's asked for by key is drawn, though the pointer rests on another word" {
+  tab = open_tab("/")
+  give(tab, "RING", "11 to 16")
+  tab.hover("MOON")
+  tab.press("h")
+  expect hints(tab) == ["Try HAT for Bashir, from 7 to 9."]
+  expect tab.texts(css(".ribbon.suits text")).join("") == "HAT"
+}
