@@ -174,6 +174,9 @@ pub fn Board.holder_of(self, word: Str) -> Int? {
 
 // This is none for a farmer who has no share yet.
 pub fn Board.health_of(self, farmer: Int) -> Health? {
+  claim result
+    == @shares[farmer].map(share => @puzzle.farmers[farmer].crop.health_on(share.stretch))
+
   share = try @shares[farmer]
   @puzzle.farmers[farmer].crop.health_on(share.stretch)
 }
@@ -197,7 +200,26 @@ pub fn Board.thriving_count(self) -> Int {
 }
 
 pub fn Board.spare_hours(self) -> Int {
+  claim result == range_list(0, hours_in_day).count(hour => not is_claimed(@shares, hour))
+
+  proof hours_add_up(self, @shares.size)
   hours_in_day - @shares.sum(entry => entry?.stretch.hours() else 0)
+}
+
+spec fn is_claimed(shares: [Share?], hour: Int) -> Bool {
+  any entry in shares { entry is some(share) and share.stretch.covers(hour) }
+}
+
+// No hour is counted twice, so the first `count` shares and the hours that they leave make a day.
+proof fn hours_add_up(board: Board, count: Int) {
+  require 0 <= count <= board.shares.size
+
+  spec shares = board.shares[..count]
+  claim shares.sum(entry => entry?.stretch.hours() else 0)
+      + range_list(0, hours_in_day).count(hour => not is_claimed(shares, hour))
+    == hours_in_day
+
+  if count > 0 { hours_add_up(board, count - 1) }
 }
 
 // This says what the player's score is: a point for each letter of each word that's been given.

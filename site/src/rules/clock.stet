@@ -25,6 +25,11 @@ Stretch is Json
 
 // This says what a stretch means. Counting hours and finding overlaps are proved against it.
 pub fn Stretch.covers(self, hour: Int) -> Bool {
+  // Going clockwise from the first hour, you come to each hour of the stretch by the last one.
+  claim if 0 <= hour < 24 {
+    result == ((hour - @first).floor_mod(24) <= (@last - @first).floor_mod(24))
+  }
+
   if @first <= @last { @first <= hour <= @last } else { hour >= @first or hour <= @last }
 }
 

@@ -33,13 +33,22 @@ pub fn offers_for(board: Board, farmer: Int, word: Word) -> List<Offer> {
 // The first farmer whose crop isn't thriving, going round from `start`. A farmer with no share at
 // all comes before one whose share is wrong.
 pub fn next_in_need(board: Board, start: Int) -> Int? {
+  require start >= 0
+  claim (result is none) == board.is_solved()
+  claim if result is some(farmer) {
+    0 <= farmer < board.shares.size and board.health_of(farmer) != :thriving
+  }
+
   count = board.shares.size
   order = List.filled_by(count, step => (start + step) % count)
+  prove every farmer in 0..count { order[(farmer - start).floor_mod(count)] == farmer }
   order.first_where(farmer => board.shares[farmer] is none)
     else order.first_where(farmer => board.health_of(farmer) != :thriving)
 }
 
 // Whether any of the word's stretches is still open to this farmer.
 pub fn has_room_for(board: Board, farmer: Int, word: Word) -> Bool {
+  claim result == any stretch: Stretch { board.allows(farmer, Share { word, stretch }) }
+
   offers_for(board, farmer, word).any(offer => offer.refusal is none)
 }

@@ -2,7 +2,7 @@
 import json { Json }
 import ./clock { Hour, Stretch, hour_after }
 import ./crops { Crop }
-import ./spelling { Dial, Word, trace_word }
+import ./spelling { Dial, Word, fits, trace_word }
 
 pub data Farmer { name: Text, crop: Crop }
 pub data Puzzle { dial: Dial, farmers: List<Farmer>, words: List<Word> }
@@ -13,6 +13,15 @@ Share is Json
 
 // The hour that each letter of the word is on. This is empty if the word doesn't fit the stretch.
 pub fn Share.letter_hours(self, dial: Dial) -> List<Hour> {
+  claim result.size == if fits(dial, @word, @stretch) { @word.size } else { 0 }
+  claim result.is_empty() or (result[0] == @stretch.first and result.last() == @stretch.last)
+
+  // No word borrows a letter from outside its own hours, or takes two letters from one hour.
+  claim every i, hour in result { dial[hour] == @word[i] and @stretch.covers(hour) }
+  claim every i in 0..result.size {
+    every earlier in 0..i { result[earlier] != result[i] }
+  }
+
   steps = trace_word(dial, @word, @stretch) else return []
   steps.map(step => hour_after(@stretch.first, step))
 }
