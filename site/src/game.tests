@@ -136,3 +136,22 @@ test "a refusal names the farmer who is in the way" {
   pick(tab, "WATER")
   expect offers(tab) == ["6 to 11 6 hours Runs into Bashir’s hours"]
 }
+
+test "a card gives an exact need as one number, and marks only a thriving crop as good" {
+  tab = open_tab("/?date=2027-03-01")
+  expect tab.texts(css(".need"))
+    == ["6–7 hours 5+ at night", "3 hours", "6–7 hours", "4–5 hours 4+ at night"]
+  give(tab, "FEN", "19 to 1")
+  give(tab, "WORM", "2 to 5")
+  expect verdicts(tab) == ["Just right", "Flooded: 1 hour over"]
+  expect tab.texts(css(".farmer .good")) == ["Just right"]
+}
+
+test "the turn goes on round the village from whoever was just served" {
+  tab = open_tab("/?date=2027-03-01")
+  tab.click("Rafa")
+  give(tab, "CANAL", "12 to 18")
+  expect chosen_farmer(tab) == "Tomás"
+  give(tab, "WORM", "2 to 5")
+  expect chosen_farmer(tab) == "Dalia"
+}

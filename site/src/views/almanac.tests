@@ -38,3 +38,12 @@ test "the almanac lists a week of dates, the latest first" {
   expect days[12] == "Mar 1, 2027 Today" and days[13] == "Feb 28, 2027 Sunday"
   expect days[19] == "Feb 22, 2027 A week ago"
 }
+
+test "an earlier date leads to its own puzzle, and is then marked as the current one" {
+  tab = open_tab("/")
+  tab.click("Almanac")
+  tab.click(css(".day .title", text: "Sunday"))
+  expect tab.address() == "/?date=2027-02-28"
+  tab.click("Almanac")
+  expect tab.texts(css(".day[aria-current]")) == ["Feb 28, 2027 Sunday"]
+}

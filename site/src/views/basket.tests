@@ -1,5 +1,5 @@
 import test_tabs { BrowserTab, css, open_tab }
-import ../player { offers, pick }
+import ../player { chosen_farmer, give, offers, pick }
 
 with test_tabs
 
@@ -58,4 +58,43 @@ test "a word that fits 56 ways has them all listed, and a ribbon of some width f
   // A browser ignores a negative size, and draws with its default.
   expect tab.count(css(`.ribbon [stroke-width^="-"], .ribbon [font-size^="-"]`)) == 0
   expect tab.count(css(".ribbon [stroke-width]")) == 2 * 56
+}
+
+test "the basket names the chosen farmer, and shows each given word in its holder's color" {
+  tab = open_tab("/")
+  give(tab, "WATER", "6 to 11")
+  expect tab.is_visible("A word for Bashir")
+  expect tab.texts(css(".word.given")) == ["WATER"] and tab.texts(css(".word.color-0")) == ["WATER"]
+  pick(tab, "FIG")
+  expect tab.count(css(".offer.color-1")) == 2
+}
+
+test "a stretch that would suit the crop isn't marked as suiting if it's taken" {
+  tab = open_tab("/")
+  pick(tab, "HAT")
+  tab.click("Bashir")
+  expect tab.texts(css(".offer.suits .ends")) == ["7 to 9"]
+
+  tab.click("Amina")
+  give(tab, "WATER", "6 to 11")
+  pick(tab, "HAT")
+  expect listed_ends(tab) == ["7 to 9"] and tab.count(css(".offer.suits")) == 0
+}
+
+test "a word that's been given isn't carried over to another farmer" {
+  tab = open_tab("/")
+  give(tab, "FIG", "13 to 16")
+  pick(tab, "FIG")
+  expect chosen_farmer(tab) == "Amina" and offers(tab).size == 2
+  tab.click("Bashir")
+  expect offers(tab) == []
+}
+
+test "a word in hand that another tab gives out is refused, in its holder's name" {
+  (tab, other) = (open_tab("/?day=1"), open_tab("/?day=1"))
+  pick(tab, "FIG")
+  other.click("Bashir")
+  give(other, "FIG", "13 to 16")
+  expect tab.texts(css(".offer:disabled .verdict"))
+    == ["Bashir has this word", "Bashir has this word"]
 }

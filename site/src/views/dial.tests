@@ -113,3 +113,31 @@ test "a word that's pointed at is drawn in the color of the farmer that it's jud
   tab.hover(role(:button, "FIG"))
   expect tab.count(css(".ribbon.color-1")) == 2 and tab.count(css(".ribbon.suits")) == 1
 }
+
+test "a preview shows only the stretch that's pointed at, as the chosen farmer's" {
+  tab = open_tab("/")
+  give(tab, "WATER", "6 to 11")
+  pick(tab, "FIG")
+  tab.hover(css(".offer.suits"))
+  expect hours_of(tab, 0) == "6 7 8 9 10 11" and hours_of(tab, 1) == "13 14 15 16"
+  expect tab.count(css(".ribbon.pointed")) == 1 and tab.count(css(".ribbon.pointed.suits")) == 1
+
+  // This one runs through Amina's hours.
+  tab.hover(css(".ribbon.refused text", text: "G"))
+  expect hours_of(tab, 1) == "" and pool(tab) == "18 spare"
+}
+
+test "each of five farmers has a stream in their own color" {
+  tab = open_tab("/?date=2027-02-28")
+  plan = [
+    ("SKY", "8 to 10"), ("MOOR", "17 to 22"), ("LONE", "23 to 3"), ("TAR", "5 to 7"),
+    ("WIN", "12 to 15"),
+  ]
+  for (word, ends) in plan { give(tab, word, ends) }
+  expect List.filled_by(5, farmer => tab.texts(css(".stream.color-{farmer} text")).join(""))
+    == ["Bashir · 3", "Dalia · 6", "Lucía · 5", "Noor · 3", "Omar · 4"]
+}
+
+test "the dial's letters are read out to a screen reader" {
+  expect open_tab("/").name_of(css(".dial")) == "The dial, from midnight: LONDFUWHATERSFINGBMOEADY"
+}

@@ -45,8 +45,10 @@ test "a hint names the farmer whose word is wrong, and spares one whose word is 
   tab = open_tab("/")
   give(tab, "WATER", "6 to 11")
   give(tab, "MOON", "18 to 2")
+  tab.click("Amina")
   tab.click("Hint")
   expect hints(tab) == ["You can’t water everyone from here. Take back Bashir’s word."]
+  expect chosen_farmer(tab) == "Bashir"
 }
 
 test "a hint that's asked for by key is drawn, though the pointer rests on another word" {

@@ -48,3 +48,12 @@ test "Escape puts the word down" {
   tab.press("escape")
   expect offers(tab) == []
 }
+
+test "Redo has a key too" {
+  tab = open_tab("/")
+  give(tab, "WATER", "6 to 11")
+  tab.press("ctrl+z")
+  expect shares(tab) == nothing
+  tab.press("ctrl+shift+z")
+  expect shares(tab) == ["WATER 6 hours", "No water yet"]
+}
