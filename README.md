@@ -34,34 +34,62 @@ Where the brief is silent:
   are at night. Hours may be left spare.
 - You may give a stretch that floods or parches a plot. One that runs into another farmer's hours is
   listed with the reason, but can't be given.
+- A word that you point at is judged for its holder, and drawn in their color. If nobody holds it,
+  it's judged for the chosen farmer.
+- A date's puzzle is the same for everyone, and never changes. "Today" is the player's own date.
+- Each day has its own shares and medal, and playing it again never loses the medal.
+- Tabs follow each other's moves. If two save the same day at once, the later one's shares stand.
 
 ## What's proved
 
-These hold for every dial, word and puzzle. The claims are in site/src/rules.
+These hold for every dial, word and puzzle. The claims are in site/src, most of them in rules/.
 
 - **No hour and no word belongs to two farmers,** and every share is a word from the basket that's
   spelled clockwise from the share's first hour to its last. That's true of every board, including
   one that's read from a save (board.stet).
-- **A share is refused only if it would break one of those rules.** Giving one or taking it back
+- **A share is refused exactly when it would break one of those rules, and the reason is true.** A
+  farmer who is named really holds the word, or one of the hours. Giving a share or taking it back
   leaves everybody else's as it was (board.stet).
-- **A stretch's hours and night hours are counted exactly** (clock.stet).
-- **A word's list of offers has each stretch that it fits, once, and no others** (spelling.stet,
-  offers.stet).
+- **A list of saved shares that keeps the rules comes back whole.** Any other loses only shares that
+  the rules refuse, and nobody gains one (board.stet). **No two days are saved under the same name**
+  (days.stet).
+- **A stretch's hours and night hours are counted exactly** (clock.stet), and the spare hours are
+  just those that nobody has (board.stet).
+- **A word's list of offers has each stretch that it fits, once, and no others,** each judged for
+  the farmer that it names (spelling.stet, offers.stet). The hours that are picked for its letters
+  have those letters, and lie within the stretch (puzzle.stet).
 - **A crop thrives exactly when its needs are met,** and a day is solved exactly when they all do
   (crops.stet, board.stet).
-- **The solver finds all of a puzzle's solutions, and nothing else** (solver.stet).
-- **A hint only tells you to take a word back** if none of the solutions that it's given keeps all
-  your shares. A share that it suggests is part of one that does (hints.stet).
+- **The solver finds all of a puzzle's solutions, and nothing else.** They're just the boards that
+  win the day, and have the same scores (solver.stet).
+- **A won day is the finest harvest exactly when no way of watering everyone has more letters.** If
+  the day can be won at all, the score that it asks for can be reached (medals.stet).
+- **There's always a hint,** unless the board already has a solution that's aimed for, or there is
+  none. It tells you to take a word back only if you can't get there with all your shares, and names
+  one that has to go on a way that takes back the fewest. A share that it suggests is for a farmer
+  who has none, can be given, and is part of a solution that keeps all of yours (hints.stet).
+- **A generated basket is in alphabetical order,** so it doesn't show which words were planted
+  (generator.stet).
+
+The proofs stop at these functions' answers. They don't cover game.stet, which passes them the day's
+puzzle, solutions and best score, or the views, which draw what they return. They also don't say that
+a call ends, or that it doesn't panic. Indexes, sums and `require` lines that aren't proved are
+checked at run time.
 
 ## What's only tested
 
 - All that the page draws and says, and what its buttons and keys do. Page tests read back the dial,
-  the cards, the offers and the medals, and play the whole season through.
-- Adding up letters and spare hours, and so the score that the finest harvest asks for.
+  the cards, the medals and the offers, including words that fit 10 and 56 ways, and play the whole
+  season through. They check which farmer's color a thing is given, but not how that color looks.
+- That a date's puzzle is the same for everyone, and stays so. The tests pin every puzzle of 2027,
+  the lexicon and the season, and read two dates from the page in three time zones and languages.
 - That every day of the season can be solved, and so can a generated puzzle. The generator plants a
-  solution, and the tests solve its puzzles for a sample of seeds.
-- That following the hints finishes a day.
-- Saving, Undo, two tabs at once, and the layout on narrow screens.
+  solution, and the tests solve every date of 2027 and a sample of other seeds.
+- That today is the player's own date, and turns over at their midnight.
+- That following the hints finishes a day, and that the shortest stretch is listed first.
+- Writing shares and medals to the browser and reading them back, including those that an earlier
+  version saved.
+- Undo, two tabs at once, and the layout on narrow screens.
 
 ## The code
 
@@ -69,11 +97,12 @@ These hold for every dial, word and puzzle. The claims are in site/src/rules.
 |-|-|
 | rules/ | The rules, the solver and the season, with no vars or views |
 | generator/ | Makes a puzzle from a seed, out of the words in words.txt |
-| days.stet | The days that can be played, and their addresses |
+| days.stet, today.stet | The days that can be played, their addresses, and which one is today |
 | game.stet, progress.stet | The state of a day's game, and the medals |
 | app.stet, views/ | The page, with a style sheet beside each view |
 
-A date's puzzle depends on the generator and on words.txt, so changing either changes them all.
+A date's puzzle depends on the generator and on words.txt, so changing either changes them all,
+and players lose the shares that they've saved. days.tests fails if that happens.
 
 The page uses Stet's look, icons, dialog, shortcuts and extra/undo. It leaves three parts that might
 have fitted. The words are buttons and not a combobox, since there are fewer than twenty and they
