@@ -97,6 +97,21 @@ test "when two tabs give out the same hour at once, the later move wins in both"
   expect shares(tab) == ["No water yet", "RING 6 hours"] and shares(other) == shares(tab)
 }
 
+// A tab that's frozen, or in the back/forward cache, doesn't hear what the others save.
+test "a tab that missed another's move doesn't erase it" {
+  tab = open_tab("/?day=1")
+  tab.click("Bashir")
+  water = `[{"word":"WATER","stretch":{"first":6,"last":11}},null]`
+  tab.store(:local, "shares/day-1", water, is_heard: false)
+  give(tab, "FIG", "13 to 16")
+  expect shares(tab) == ["WATER 6 hours", "No water yet"]
+
+  // The word is still in hand, so the move can be made again now that the board is up to date.
+  tab.click(css(".offer.suits"))
+  tab.reload()
+  expect shares(tab) == ["WATER 6 hours", "FIG 4 hours"]
+}
+
 test "the game can be played when nothing can be saved" {
   tab = open_tab("/?day=1")
   tab.set_storage_full(true)
