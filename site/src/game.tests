@@ -112,6 +112,39 @@ test "a tab that missed another's move doesn't erase it" {
   expect shares(tab) == ["WATER 6 hours", "FIG 4 hours"]
 }
 
+type Move = give | ribbon | take_back | clear | undo | redo
+
+test "no move changes a save that its tab hasn't seen, and nor does an Undo after it" {
+  tab = open_tab("/?day=1")
+  give(tab, "RING", "11 to 16")
+  give(tab, "HAT", "7 to 9")
+  tab.click("Undo")
+  pick(tab, "MOON")
+
+  water = `{"word":"WATER","stretch":{"first":6,"last":11}}`
+  fig = `{"word":"FIG","stretch":{"first":13,"last":16}}`
+  (unseen, words) = each(
+    ("[{water},null]", "WATER"),
+    ("[null,{fig}]", "FIG"),
+    ("[{water},{fig}]", "WATER FIG"),
+    ("[null,null]", ""),
+  )
+  tab.store(:local, "shares/day-1", unseen, is_heard: false)
+
+  match each(Move.all) {
+    :give => tab.click(css(".offer:enabled"))
+    :ribbon => tab.fire_event(css(".ribbon:not(.refused)"), "click")
+    :take_back => tab.click("Take back Amina’s word")
+    :clear => tab.click("Clear")
+    :undo => tab.click("Undo")
+    :redo => tab.click("Redo")
+  }
+
+  expect tab.stored(:local, "shares/day-1") == unseen
+  expect tab.texts(css(".share b")).join(" ") == words
+  expect tab.is_disabled("Undo") and tab.is_disabled("Redo")
+}
+
 test "the game can be played when nothing can be saved" {
   tab = open_tab("/?day=1")
   tab.set_storage_full(true)
