@@ -38,7 +38,9 @@ Where the brief is silent:
   it's judged for the chosen farmer.
 - A date's puzzle is the same for everyone, and never changes. "Today" is the player's own date.
 - Each day has its own shares and medal, and playing it again never loses the medal.
-- Tabs follow each other's moves. If two save the same day at once, the later one's shares stand.
+- Tabs follow each other's moves. One that slept through some catches up at its next move, which
+  then has to be made again. Browsers have no lock on this storage, so if two tabs save within a few
+  milliseconds, the later one's shares stand.
 
 ## What's proved
 

@@ -105,20 +105,17 @@ pub helper game(day: Day, puzzle: Puzzle) {
 
     // The list of offers already says why a stretch is refused.
     changed.give(@farmer, share) catch _ { return }
-    make_move(changed)
-    move_on(@farmer)
+    if make_move(changed) { move_on(@farmer) }
   }
 
   pub fn take_back(farmer: Int) {
     var changed = copy @board
     changed.take_back(farmer)
-    make_move(changed)
-    choose_farmer(farmer)
+    if make_move(changed) { choose_farmer(farmer) }
   }
 
   pub fn start_over() {
-    make_move(Board(puzzle))
-    move_on(0)
+    if make_move(Board(puzzle)) { move_on(0) }
   }
 
   pub fn undo() {
@@ -131,14 +128,13 @@ pub helper game(day: Day, puzzle: Puzzle) {
     if @history.redo(edit shares) { return_to(shares) }
   }
 
-  fn make_move(changed: Board) {
+  fn make_move(changed: Board) -> Bool {
     if changed.shares != @board.shares { @history.record(@board.shares) }
     keep(changed.shares)
   }
 
   fn return_to(shares: List<Share?>) {
-    keep(shares)
-    move_on(0)
+    if keep(shares) { move_on(0) }
   }
 
   fn move_on(from: Int) {
@@ -152,9 +148,16 @@ pub helper game(day: Day, puzzle: Puzzle) {
     @wants_hint = false
   }
 
-  fn keep(shares: List<Share?>) {
+  // A tab that was asleep may have missed another's moves. If so, it takes those up in place of
+  // saving over them, and this returns false.
+  fn keep(shares: List<Share?>) -> Bool {
+    seen = copy @saved.value
+    @saved.read_again()
+    if @saved.value != seen { return false }
+
     @saved.set(shares)
     @wants_hint = false
     if @medal is some(medal) { progress.award(day, medal) }
+    true
   }
 }

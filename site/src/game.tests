@@ -86,7 +86,7 @@ test "two tabs can't give out the same hour" {
   expect shares(tab) == ["WATER 6 hours", "FIG 4 hours"]
 }
 
-test "when two tabs give out the same hour at once, the later move wins in both" {
+test "when two tabs give out the same hour at once, the earlier move stands in both" {
   (tab, other) = (open_tab("/?day=1"), open_tab("/?day=1"))
   other.click("Bashir")
   water = `[{"word":"WATER","stretch":{"first":6,"last":11}},null]`
@@ -94,7 +94,8 @@ test "when two tabs give out the same hour at once, the later move wins in both"
   expect shares(tab)[0] == "WATER 6 hours" and shares(other)[0] == "No water yet"
 
   give(other, "RING", "11 to 16")
-  expect shares(tab) == ["No water yet", "RING 6 hours"] and shares(other) == shares(tab)
+  expect shares(tab) == ["WATER 6 hours", "No water yet"] and shares(other) == shares(tab)
+  expect offers(other) == ["11 to 16 6 hours Runs into Amina’s hours"]
 }
 
 // A tab that's frozen, or in the back/forward cache, doesn't hear what the others save.
@@ -151,6 +152,21 @@ test "the game can be played when nothing can be saved" {
   give(tab, "WATER", "6 to 11")
   give(tab, "FIG", "13 to 16")
   expect shares(tab) == ["WATER 6 hours", "FIG 4 hours"]
+}
+
+test "moves that couldn't be saved aren't mistaken for another tab's, and are saved later" {
+  tab = open_tab("/?day=1")
+  give(tab, "RING", "11 to 16")
+  tab.set_storage_full(true)
+  give(tab, "HAT", "7 to 9")
+  tab.click("Clear")
+  tab.click("Undo")
+  expect shares(tab) == ["RING 6 hours", "HAT 3 hours"]
+
+  tab.set_storage_full(false)
+  tab.click("Take back Amina’s word")
+  tab.reload()
+  expect shares(tab) == ["No water yet", "HAT 3 hours"]
 }
 
 test "a word fades when other farmers hold some of each of its stretches" {
