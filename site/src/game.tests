@@ -76,6 +76,15 @@ test "a save that gives an hour to two farmers loses the second share" {
   expect shares(tab) == ["No water yet", "No water yet"]
 }
 
+test "a saved share that can't be read doesn't cost the others" {
+  tab = open_tab("/?day=1")
+  water = `{"word":"WATER","stretch":{"first":6,"last":24}}`
+  fig = `{"word":"FIG","stretch":{"first":13,"last":16}}`
+  tab.store(:local, "shares/day-1", "[{water},{fig}]")
+  tab.reload()
+  expect shares(tab) == ["No water yet", "FIG 4 hours"]
+}
+
 test "two tabs can't give out the same hour" {
   (tab, other) = (open_tab("/?day=1"), open_tab("/?day=1"))
   other.click("Bashir")

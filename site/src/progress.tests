@@ -62,3 +62,13 @@ test "a medal doesn't erase those that another tab has just won" {
   tab.reload()
   expect medals_won(tab) == ["Day 2: watered", "Day 1: finest"]
 }
+
+test "a medal that can't be read doesn't cost the others" {
+  tab = open_blank_tab()
+  tab.store(:local, "medals", `{"day-2":"finest","day-3":"gold"}`)
+  tab.visit("/?day=1")
+  give(tab, "RING", "11 to 16")
+  give(tab, "HAT", "7 to 9")
+  tab.reload()
+  expect medals_won(tab) == ["Day 1: watered", "Day 2: finest"]
+}
