@@ -72,3 +72,29 @@ test "a medal that can't be read doesn't cost the others" {
   tab.reload()
   expect medals_won(tab) == ["Day 1: watered", "Day 2: finest"]
 }
+
+test "whichever share and medal are damaged, and however, all the rest come back" {
+  var saved_shares: List<Text> = [
+    `{"word":"MARCH","stretch":{"first":21,"last":2}}`,
+    `{"word":"EASE","stretch":{"first":5,"last":12}}`,
+    `{"word":"GROUND","stretch":{"first":14,"last":20}}`,
+  ]
+  var words: List<Text> = ["MARCH", "EASE", "GROUND"]
+  var saved_medals = List.filled(3, Text(`"finest"`))
+  var won: List<Text> = ["Day 1: finest", "Day 2: finest", "Day 3: finest"]
+
+  at = each(0..3)
+  damage = each(`7`, `"gold"`, `{}`, `{"word":"E","stretch":{"first":5,"last":12}}`)
+  saved_shares[at] = damage
+  saved_medals[at] = damage
+  _ = words.remove(at)
+  _ = won.remove(at)
+
+  tab = open_blank_tab()
+  entries = List.filled_by(3, i => `"day-` + "{i + 1}" + `":` + saved_medals[i])
+  tab.store(:local, "medals", "\{{entries.join(",")}}")
+  tab.store(:local, "shares/day-2", "[{saved_shares.join(",")}]")
+  tab.visit("/?day=2")
+  expect tab.texts(css(".share b")) == words and shares(tab)[at] == "No water yet"
+  expect medals_won(tab) == won
+}
