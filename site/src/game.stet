@@ -1,4 +1,5 @@
 // The state of one day's game: the board, and what the player is looking at.
+import json { RawJson }
 import storage
 import extra/undo { History }
 import ./days { Day }
@@ -11,13 +12,26 @@ import ./rules/puzzle { Puzzle, Share }
 import ./rules/solver { most_letters, solutions }
 import ./rules/spelling { Word }
 
+// `decode_saved` has the compiler check that old saves can still be read. If it fails, each share
+// is read by itself, so that one that's damaged doesn't cost the others.
+fn read_shares(text: Str) -> List<Share?>? {
+  json.decode_saved<List<Share?>>(text) catch _ {
+    entries = try json.try_decode<List<RawJson>>(text)
+    entries.map(entry => json.try_decode<Share>(entry.text()))
+  }
+}
+
 pub helper game(day: Day, puzzle: Puzzle) {
   var history = History<List<Share?>>.new()
   pub live can_undo = @history.can_undo()
   pub live can_redo = @history.can_redo()
 
-  live saved =
-    storage.slot("shares/{day.save_key()}", List<Share?>(), on.outside_change: follow_other_tab())
+  live saved = storage.slot(
+    "shares/{day.save_key()}",
+    List<Share?>(),
+    from_text: read_shares,
+    on.outside_change: follow_other_tab(),
+  )
 
   pub live board = Board.restored(puzzle, @saved.value)
 

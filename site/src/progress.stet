@@ -1,9 +1,22 @@
 // The medals that the player has won, which are kept in the browser.
+import json { RawJson }
 import storage
 import ./days { Day, local_date, season_days }
 import ./rules/medals { Medal, better_of }
 
-live medals = storage.slot("medals", Map<Text, Medal>())
+live medals = storage.slot("medals", Map<Text, Medal>(), from_text: read_medals)
+
+// As with shares, one medal that's damaged doesn't cost the others.
+fn read_medals(text: Str) -> Map<Text, Medal>? {
+  json.decode_saved<Map<Text, Medal>>(text) catch _ {
+    var won = Map<Text, Medal>()
+    for key, entry in try json.try_decode<Map<Text, RawJson>>(text) {
+      if json.try_decode<Medal>(entry.text()) is some(medal) { won[key] = medal }
+    }
+
+    won
+  }
+}
 
 pub fn medal_of(day: Day) -> Medal? { @medals.value.get(day.save_key()) }
 

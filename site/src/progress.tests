@@ -71,6 +71,9 @@ test "a medal that can't be read doesn't cost the others" {
   give(tab, "HAT", "7 to 9")
   tab.reload()
   expect medals_won(tab) == ["Day 1: watered", "Day 2: finest"]
+
+  // The version that wrote the odd one may want it back.
+  expect tab.stored(:local, "medals.replaced") == `{"day-2":"finest","day-3":"gold"}`
 }
 
 test "whichever share and medal are damaged, and however, all the rest come back" {
