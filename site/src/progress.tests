@@ -101,3 +101,14 @@ test "whichever share and medal are damaged, and however, all the rest come back
   expect tab.texts(css(".share b")) == words and shares(tab)[at] == "No water yet"
   expect medals_won(tab) == won
 }
+
+// The shares and the medal are two writes, and a nearly full browser may take just the first.
+test "a day that opens already won gets its medal" {
+  tab = open_tab("/?day=1")
+  give(tab, "WATER", "6 to 11")
+  give(tab, "FIG", "13 to 16")
+  tab.store(:local, "medals", none, is_heard: false)
+  tab.reload()
+  expect tab.is_visible("The finest harvest") and medals_won(tab) == ["Day 1: finest"]
+  expect open_tab("/").address() == "/?day=2"
+}
