@@ -112,3 +112,24 @@ test "a day that opens already won gets its medal" {
   expect tab.is_visible("The finest harvest") and medals_won(tab) == ["Day 1: finest"]
   expect open_tab("/").address() == "/?day=2"
 }
+
+test "the almanac has the better of a day's saved medal and the one that its board shows" {
+  ring = `{"word":"RING","stretch":{"first":11,"last":16}}`
+  hat = `{"word":"HAT","stretch":{"first":7,"last":9}}`
+  water = `{"word":"WATER","stretch":{"first":6,"last":11}}`
+  fig = `{"word":"FIG","stretch":{"first":13,"last":16}}`
+
+  // These are in order of merit. The first board has a word for everyone, but Amina's plot is dry.
+  boards: List<Text> = ["[{hat},{fig}]", "[{ring},{hat}]", "[{water},{fig}]"]
+  saves: List<Text> = [`{}`, `{"day-1":"watered"}`, `{"day-1":"finest"}`]
+  almanacs: List<List<Text>> = [[], ["Day 1: watered"], ["Day 1: finest"]]
+
+  (shown, saved) = (each(0..3), each(0..3))
+  tab = open_blank_tab()
+  tab.store(:local, "shares/day-1", boards[shown])
+  tab.store(:local, "medals", saves[saved])
+  tab.visit("/?day=1")
+  tab.click("Clear")
+  tab.reload()
+  expect medals_won(tab) == almanacs[max(shown, saved)]
+}
