@@ -6,7 +6,7 @@ import ./days { Day }
 import ./progress
 import ./rules/board { Board }
 import ./rules/hints { Hint, finest_of, hint_for }
-import ./rules/medals { Medal, medal_for }
+import ./rules/medals { Medal, better_of, medal_for }
 import ./rules/offers { Offer, next_in_need, offers_for }
 import ./rules/puzzle { Puzzle, Share }
 import ./rules/solver { most_letters, solutions }
@@ -38,6 +38,12 @@ pub helper game(day: Day, puzzle: Puzzle) {
   live plans = solutions(puzzle)
   pub live best_score = most_letters(@plans)
   pub live medal: Medal? = medal_for(@board, @best_score)
+
+  // The shares and the medal are saved one after the other, so the medal may have been left out.
+  task award_missing_medal {
+    held = progress.medal_of(day)
+    if @medal is some(medal) and better_of(held, medal) != held { progress.award(day, medal) }
+  }
 
   var wants_hint = false
   pub live aims_for_finest = @medal is not none or progress.medal_of(day) is not none
