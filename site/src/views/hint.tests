@@ -59,3 +59,17 @@ test "a hint that's asked for by key is drawn, though the pointer rests on anoth
   expect hints(tab) == ["Try HAT for Bashir, from 7 to 9."]
   expect tab.texts(css(".ribbon.suits text")).join("") == "HAT"
 }
+
+fn is_on_screen(tab: BrowserTab, target: Str, window_height: Int) -> Bool {
+  box = tab.bounding_box(target)
+
+  // A browser scrolls by whole pixels.
+  box.y > -1.0 and box.y + box.height < F64(window_height + 1)
+}
+
+test "a hint can be read on a phone without looking for it" {
+  tab = open_tab("/?day=12")
+  tab.resize(390, 664)
+  tab.click("Hint")
+  expect is_on_screen(tab, css(".hint"), 664)
+}
