@@ -73,3 +73,19 @@ test "a hint can be read on a phone without looking for it" {
   tab.click("Hint")
   expect is_on_screen(tab, css(".hint"), 664)
 }
+
+test "each kind of hint is on the screen, in each layout, however it's asked for" {
+  set_time_limit(120s)
+  (width, height) = each((320, 568), (844, 390), (1280, 360))
+  tab = open_tab("/?day=10")
+  tab.resize(width, height)
+  for kind in ["Try", "You can’t"] {
+    tab.click("Hint")
+    expect tab.has_text(css(".hint"), kind) and is_on_screen(tab, css(".hint"), height)
+
+    // The same hint is asked for again, from the top of the page.
+    tab.press_in("How to play", "h")
+    expect is_on_screen(tab, css(".hint"), height)
+    if kind == "Try" { give(tab, "TENDER", "20 to 14") }
+  }
+}
