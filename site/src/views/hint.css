@@ -1,5 +1,6 @@
 .hint {
   margin: 0 0 10px;
+  scroll-margin: 10px;
   padding: 10px 16px;
   border: 1px solid light-dark(#e3b94f, #8a7030);
   border-radius: 14px;

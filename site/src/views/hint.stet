@@ -7,7 +7,7 @@ pub view HintNote(play: game, hint: Hint) {
   live farmers = play.board.puzzle.farmers
   live aim = if play.aims_for_finest { "reach the finest harvest" } else { "water everyone" }
 
-  <p class="hint">
+  <p class="hint" id="hint">
     match hint {
       :try_share(
         farmer, share,

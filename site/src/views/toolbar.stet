@@ -14,11 +14,17 @@ pub const commands = [
 
 pub fn carry_out(play: game, order: Order) {
   match order {
-    :hint => play.ask_for_hint()
+    :hint => show_hint(play)
     :undo => play.undo()
     :redo => play.redo()
     :put_down => play.put_down()
   }
+}
+
+// The note is under the basket, which on a small screen is out of sight.
+fn show_hint(play: game) {
+  play.ask_for_hint()
+  Window.scroll_into_view("hint")
 }
 
 pub view Toolbar(play: game) {
@@ -32,7 +38,7 @@ pub view Toolbar(play: game) {
     <button disabled={play.board.letters() == 0} on.click={play.start_over()}>
       <Icon name={icons.eraser}/>"Clear"
     </button>
-    <button disabled={play.medal == :finest} on.click={play.ask_for_hint()}>
+    <button disabled={play.medal == :finest} on.click={show_hint(play)}>
       <Icon name={icons.lightbulb}/>"Hint"
     </button>
   </div>
