@@ -18,3 +18,10 @@ pub fn chosen_farmer(tab: BrowserTab) -> Text {
 }
 
 pub fn pool(tab: BrowserTab) -> Text { tab.texts(css(".pool text")).join(" ") }
+
+pub fn is_on_screen(tab: BrowserTab, target: Str, window_height: Int) -> Bool {
+  box = tab.bounding_box(target)
+
+  // A browser scrolls by whole pixels.
+  box.y > -1.0 and box.y + box.height < F64(window_height + 1)
+}

@@ -1,5 +1,5 @@
 import test_tabs { BrowserTab, css, open_tab }
-import ../player { chosen_farmer, give, offers, pick }
+import ../player { chosen_farmer, give, is_on_screen, offers, pick, pool }
 
 with test_tabs
 
@@ -97,4 +97,12 @@ test "a word in hand that another tab gives out is refused, in its holder's name
   give(other, "FIG", "13 to 16")
   expect tab.texts(css(".offer:disabled .verdict"))
     == ["Bashir has this word", "Bashir has this word"]
+}
+
+test "the dial shows the last of ten offers when the keyboard comes to it" {
+  tab = open_tab("/?date=2027-03-30")
+  tab.resize(1280, 720)
+  tab.press_in(css(".word", text: "ERA"), "enter")
+  tab.focus(css(".offer:last-child"))
+  expect pool(tab) == "22 hours" and is_on_screen(tab, css(".dial"), 720)
 }

@@ -1,5 +1,5 @@
 import test_tabs { BrowserTab, css, open_tab }
-import ../player { chosen_farmer, give, offers }
+import ../player { chosen_farmer, give, is_on_screen, offers }
 
 with test_tabs
 
@@ -58,13 +58,6 @@ test "a hint that's asked for by key is drawn, though the pointer rests on anoth
   tab.press("h")
   expect hints(tab) == ["Try HAT for Bashir, from 7 to 9."]
   expect tab.texts(css(".ribbon.suits text")).join("") == "HAT"
-}
-
-fn is_on_screen(tab: BrowserTab, target: Str, window_height: Int) -> Bool {
-  box = tab.bounding_box(target)
-
-  // A browser scrolls by whole pixels.
-  box.y > -1.0 and box.y + box.height < F64(window_height + 1)
 }
 
 test "a hint can be read on a phone without looking for it" {
