@@ -106,3 +106,15 @@ test "the dial shows the last of ten offers when the keyboard comes to it" {
   tab.focus(css(".offer:last-child"))
   expect pool(tab) == "22 hours" and is_on_screen(tab, css(".dial"), 720)
 }
+
+test "wherever the list is beside the dial, the dial stays in sight and rings each offer's letters" {
+  set_time_limit(120s)
+  (width, height) = each((700, 900), (1079, 600), (1080, 500), (1920, 1080))
+  tab = open_tab("/?date=2060-10-24")
+  tab.resize(width, height)
+  tab.press_in(css(".word", text: "EWE"), "enter")
+  for place in [1, 14, 28, 42, 56] {
+    tab.focus(css(".offer:nth-child({place})"))
+    expect tab.count(css(".tile.spelled")) == 3 and is_on_screen(tab, css(".dial"), height)
+  }
+}
