@@ -21,6 +21,11 @@ hgroup p { margin: 2px auto 0; max-width: 36rem; color: var(--muted-foreground);
 .spring { grid-area: spring; justify-self: center; width: min(100%, max(100dvh - 200px, 420px)) }
 .choices { grid-area: choices; display: grid; align-content: start; gap: 10px }
 
+/* The dial shows the offer that's pointed at, so it stays in sight beside a long list of them. */
+@media (min-width: 700px) and (min-height: 500px) {
+  .spring { position: sticky; top: 8px; align-self: start }
+}
+
 /* On a tablet the farmers stand in a row, above the dial and the words. */
 @media (max-width: 1079px) {
   main { grid-template: "heading heading" auto "village village" auto "spring choices" 1fr / 3fr 2fr; gap: 12px 20px }
