@@ -141,3 +141,21 @@ test "each of five farmers has a stream in their own color" {
 test "the dial's letters are read out to a screen reader" {
   expect open_tab("/").name_of(css(".dial")) == "The dial, from midnight: LONDFUWHATERSFINGBMOEADY"
 }
+
+test "a preview doesn't come back when its word is picked again" {
+  tab = open_tab("/")
+  pick(tab, "RING")
+  tab.hover(css(".offer"))
+  tab.press_in(css(".word", text: "HAT"), "enter")
+  tab.hover(css("h1"))
+  tab.press_in(css(".word", text: "RING"), "enter")
+  expect hours_of(tab, 0) == "" and pool(tab) == "24 spare"
+}
+
+test "an offer that has the focus is drawn, though the pointer rests on another word" {
+  tab = open_tab("/")
+  pick(tab, "RING")
+  tab.hover("HAT")
+  tab.focus(css(".offer"))
+  expect pool(tab) == "6 hours" and ribbons(tab).join("") == "RING"
+}
