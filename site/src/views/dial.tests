@@ -1,3 +1,4 @@
+import random
 import test_tabs { BrowserTab, css, open_tab, role }
 import ../player { chosen_farmer, give, pick, pool, shares }
 
@@ -158,4 +159,33 @@ test "an offer that has the focus is drawn, though the pointer rests on another 
   tab.hover("HAT")
   tab.focus(css(".offer"))
   expect pool(tab) == "6 hours" and ribbons(tab).join("") == "RING"
+}
+
+type Step = hover_word | hover_offer | hover_nothing | pick_word | focus_offer | pick_farmer | hint
+
+test "whatever the mouse and the keys do, a preview is of a drawn ribbon that's pointed at" {
+  set_time_limit(120s)
+  var rng = random.new(each(0..4)), previews = 0
+  tab = open_tab("/")
+  for _ in 0..200 {
+    word = css(".word", text: ["FIG", "RING"][rng.below(2)])
+    offer = css(".offer:first-child")
+    match Step.all[rng.below(Step.all.size)] {
+      :hover_word => tab.hover(word)
+      :hover_offer => if tab.count(offer) == 1 { tab.hover(offer) }
+      :hover_nothing => tab.hover(css("h1"))
+      :pick_word => tab.press_in(word, "enter")
+      :focus_offer => if tab.count(offer) == 1 { tab.focus(offer) }
+      :pick_farmer => tab.press_in(["Amina", "Bashir"][rng.below(2)], "enter")
+      :hint => tab.press("h")
+    }
+
+    // Nothing has been given, so any hours that are colored in are a preview.
+    if tab.count(css(".tile.owned")) == 0 { continue }
+    previews += 1
+    expect tab.count(css(".offer:hover, .offer:focus")) > 0
+    expect tab.texts(css(".ribbon.pointed text")) == tab.texts(css(".tile.spelled .letter"))
+  }
+
+  expect previews > 10
 }
