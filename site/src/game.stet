@@ -85,8 +85,16 @@ pub helper game(day: Day, puzzle: Puzzle) {
     @board
   }
 
-  pub fn glance_at(word: Word?) { @glanced_word = word }
-  pub fn point_at(share: Share?) { @pointed_share = share }
+  // The pointer and the focus may be on different things, and the dial follows the later one.
+  pub fn glance_at(word: Word?) {
+    @glanced_word = word
+    if word is not none { @pointed_share = none }
+  }
+
+  pub fn point_at(share: Share?) {
+    @pointed_share = share
+    if share is some(pointed) and @glanced_word != pointed.word { @glanced_word = none }
+  }
 
   // A word that's in hand stays there, so that it can be tried on one farmer after another.
   pub fn choose_farmer(farmer: Int) {
@@ -96,9 +104,15 @@ pub helper game(day: Day, puzzle: Puzzle) {
 
   // A word that has been given out leads to its farmer, who may move to another of its stretches.
   pub fn choose_word(word: Word) {
-    @word = if @word == word { none } else { word }
-    @glanced_word = none
+    pick_up(if @word == word { none } else { word })
     if @board.holder_of(word) is some(holder) { @farmer = holder }
+  }
+
+  // The offers that go aren't told that the pointer has left them.
+  fn pick_up(word: Word?) {
+    @word = word
+    @glanced_word = none
+    @pointed_share = none
   }
 
   pub fn put_down() {
@@ -113,8 +127,7 @@ pub helper game(day: Day, puzzle: Puzzle) {
     match advice {
       :try_share(farmer, share) => {
         @farmer = farmer
-        @word = share.word
-        @glanced_word = none
+        pick_up(share.word)
       }
       :take_back(farmer) => @farmer = farmer
     }
