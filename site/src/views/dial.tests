@@ -189,3 +189,12 @@ test "whatever the mouse and the keys do, a preview is of a drawn ribbon that's 
 
   expect previews > 10
 }
+
+test "a given word's ribbon can be touched while the mouse rests on the word" {
+  tab = open_tab("/")
+  give(tab, "FIG", "4 to 16")
+  tab.hover(role(:button, "FIG"))
+  expect chosen_farmer(tab) == "Bashir" and tab.count(css(".ribbon.color-0:not(.refused)")) == 2
+  tab.tap(css(".ribbon:not(.ribbon + .ribbon) text", text: "G"))
+  expect shares(tab) == ["FIG 4 hours", "No water yet"]
+}
