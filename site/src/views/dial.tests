@@ -198,3 +198,23 @@ test "a given word's ribbon can be touched while the mouse rests on the word" {
   tab.tap(css(".ribbon:not(.ribbon + .ribbon) text", text: "G"))
   expect shares(tab) == ["FIG 4 hours", "No water yet"]
 }
+
+test "an open ribbon goes to the farmer whose color it has, whoever is chosen" {
+  tab = open_tab("/")
+  give(tab, "FIG", "4 to 16")
+  give(tab, "MOON", "18 to 2")
+  chosen = each(0..2)
+  tab.click(["Amina", "Bashir"][chosen])
+
+  // The outer ribbon is the word's shortest stretch. Nobody holds HAT, and it lies in Amina's
+  // hours.
+  (word, amount, farmer) =
+    each(("FIG", "4 hours", 0), ("MOON", "9 hours, 9 at night", 1), ("HAT", "3 hours", chosen))
+  tab.hover(role(:button, word))
+  outer = ".ribbon:not(.ribbon + .ribbon).color-{farmer}"
+
+  var expected = shares(tab)
+  if tab.count(css("{outer}.refused")) == 0 { expected[farmer] = "{word} {amount}" }
+  tab.fire_event(css(outer), "click")
+  expect shares(tab) == expected
+}
