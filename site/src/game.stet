@@ -133,12 +133,12 @@ pub helper game(day: Day, puzzle: Puzzle) {
     }
   }
 
-  pub fn give(share: Share) {
+  pub fn give(offer: Offer) {
     var changed = copy @board
 
     // The list of offers already says why a stretch is refused.
-    changed.give(@farmer, share) catch _ { return }
-    if make_move(changed) { move_on(@farmer) }
+    changed.give(offer.farmer, offer.share) catch _ { return }
+    if make_move(changed) { move_on(offer.farmer) }
   }
 
   pub fn take_back(farmer: Int) {

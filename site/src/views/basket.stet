@@ -61,7 +61,7 @@ view OfferButton(play: game, offer: Offer) {
     on.focus={play.point_at(offer.share)}
     on.blur={play.point_at(none)}
     on.click={
-      play.give(offer.share)
+      play.give(offer)
       Window.focus("words")
     }
   >

@@ -34,7 +34,7 @@ view Ribbon(play: game, offer: Offer, radius: F64, lane: F64) {
     class.pointed={play.preview == offer.share}
     on.pointerenter={play.point_at(offer.share)}
     on.pointerleave={play.point_at(none)}
-    on.click={play.give(offer.share)}
+    on.click={play.give(offer)}
   >
     <path class="edge" d={@path} stroke-width={@width}/>
     <path class="cloth" d={@path} stroke-width={@width - @gap}/>
