@@ -90,3 +90,28 @@ test "a date's puzzle is the same in every time zone and language" {
   tab.visit("/?date=1969-12-31")
   expect tab.texts(css(".tile .letter")).join("") == "ETALPLIATYDERIPBRTAANMMF"
 }
+
+// A page test can see which color a thing is given, but not how that color looks.
+const style_sheet: Str = embed "../style.css"
+
+// The red, green and blue of the farmer's fill, their text by day, and their text in dark mode.
+fn colors_of(farmer: Int) -> List<List<Int>> {
+  [rule] = style_sheet.lines().filter(line => line.starts_with(".color-{farmer} ")) else {
+    panic("farmer {farmer} needs just one rule")
+  }
+
+  rule.split('#').list()[1..].map(hex => {
+    [0, 2, 4].map(at => hex[at..at + 2].parse_digits(16) else panic("not a color")).list()
+  })
+}
+
+test "any two farmers' colors differ by a quarter of a channel or more, as fills and as text" {
+  for farmer in 0..5 {
+    for other in 0..farmer {
+      for use in 0..3 {
+        (mine, theirs) = (colors_of(farmer)[use], colors_of(other)[use])
+        expect [0, 1, 2].sum(part => (mine[part] - theirs[part]).abs()) >= 64
+      }
+    }
+  }
+}
