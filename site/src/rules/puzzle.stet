@@ -22,6 +22,11 @@ pub fn Share.letter_hours(self, dial: Dial) -> List<Hour> {
     every earlier in 0..i { result[earlier] != result[i] }
   }
 
+  // The letters come in order, going clockwise from the first.
+  claim every i in 1..result.size {
+    (result[i - 1] - @stretch.first).floor_mod(24) < (result[i] - @stretch.first).floor_mod(24)
+  }
+
   steps = trace_word(dial, @word, @stretch) else return []
   steps.map(step => hour_after(@stretch.first, step))
 }
