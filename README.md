@@ -16,6 +16,15 @@ hints and Undo, and your shares and medals are kept in the browser.
 
 It's written in Stet, whose pages are experimental. It has only been tried in Chromium.
 
+## Questions for the owner
+
+- **Should later dates get a stricter generator?** On about 4% of dates a word fits more than the
+  four ways that it aims for, and on about 1% the basket has under nine words. A date's puzzle never
+  changes, so a new generator could only begin on a date that nobody has played yet.
+- **Should shares and medals outlast a crash?** A browser that's killed can lose its last minute of
+  saves. Stet's `:unsent` storage would keep them, but the saves that players have would need moving.
+- **Should Clear ask first?** Undo brings the shares back, but not after a reload or a change of day.
+
 ## The rules
 
 From the brief:
@@ -35,9 +44,12 @@ Where the brief is silent:
 - You may give a stretch that floods or parches a plot. One that runs into another farmer's hours is
   listed with the reason, but can't be given.
 - A word that you point at is judged for its holder, and drawn in their color. If nobody holds it,
-  it's judged for the chosen farmer.
+  it's judged for the chosen farmer. Its ribbons go to the farmer that they're judged for.
 - A date's puzzle is the same for everyone, and never changes. "Today" is the player's own date.
-- Each day has its own shares and medal, and playing it again never loses the medal.
+- Each day has its own shares and medal, and playing it again never loses the medal. A day that
+  opens already won gets its medal, if that wasn't saved.
+- A saved share or medal that can't be read is left out, and the others are kept.
+- If the browser won't save, the page says so, and a day's shares last only until you leave it.
 - Tabs follow each other's moves. One that slept through some catches up at its next move, which
   then has to be made again. Browsers have no lock on this storage, so if two tabs save within a few
   milliseconds, the later one's shares stand.
@@ -59,7 +71,7 @@ These hold for every dial, word and puzzle. The claims are in site/src, most of 
   just those that nobody has (board.stet).
 - **A word's list of offers has each stretch that it fits, once, and no others,** each judged for
   the farmer that it names (spelling.stet, offers.stet). The hours that are picked for its letters
-  have those letters, and lie within the stretch (puzzle.stet).
+  have those letters, come in clockwise order, and lie within the stretch (puzzle.stet).
 - **A crop thrives exactly when its needs are met,** and a day is solved exactly when they all do
   (crops.stet, board.stet).
 - **The solver finds all of a puzzle's solutions, and nothing else.** They're just the boards that
@@ -82,7 +94,8 @@ checked at run time.
 
 - All that the page draws and says, and what its buttons and keys do. Page tests read back the dial,
   the cards, the medals and the offers, including words that fit 10 and 56 ways, and play the whole
-  season through. They check which farmer's color a thing is given, but not how that color looks.
+  season through. They check which farmer's color a thing is given, and another test that the five
+  colors differ.
 - That a date's puzzle is the same for everyone, and stays so. The tests pin every puzzle of 2027,
   the lexicon and the season, and read two dates from the page in three time zones and languages.
 - That every day of the season can be solved, and so can a generated puzzle. The generator plants a
@@ -90,8 +103,9 @@ checked at run time.
 - That today is the player's own date, and turns over at their midnight.
 - That following the hints finishes a day, and that the shortest stretch is listed first.
 - Writing shares and medals to the browser and reading them back, including those that an earlier
-  version saved.
-- Undo, two tabs at once, and the layout on narrow screens.
+  version saved, and saves that are partly damaged.
+- Undo, and two tabs at once, even if one has missed the other's moves.
+- The layout on narrow screens, and that the hint and the dial are in sight when they're needed.
 
 ## The code
 
