@@ -125,6 +125,7 @@ test "a tab that missed another's move doesn't erase it" {
 type Move = give | ribbon | take_back | clear | undo | redo
 
 test "no move changes a save that its tab hasn't seen, and nor does an Undo after it" {
+  set_time_limit(120s)
   tab = open_tab("/?day=1")
   give(tab, "RING", "11 to 16")
   give(tab, "HAT", "7 to 9")

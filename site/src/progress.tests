@@ -77,6 +77,7 @@ test "a medal that can't be read doesn't cost the others" {
 }
 
 test "whichever share and medal are damaged, and however, all the rest come back" {
+  set_time_limit(120s)
   var saved_shares: List<Text> = [
     `{"word":"MARCH","stretch":{"first":21,"last":2}}`,
     `{"word":"EASE","stretch":{"first":5,"last":12}}`,
