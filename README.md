@@ -38,7 +38,8 @@ Where the brief is silent:
 
 - A word fits within one turn of the dial, so no hour supplies two of its letters.
 - Two spellings with the same first and last hour are one stretch.
-- Each day has its own basket of built-in words, and a word goes to one farmer at most.
+- Each day has its own basket of built-in words. A share is a basket word or a found word, and a
+  word goes to one farmer at most.
 - Night is hours 18 through 5. A crop thrives if its hours are within its range, and enough of them
   are at night. Hours may be left spare.
 - You may give a stretch that floods or parches a plot. One that runs into another farmer's hours is
@@ -53,6 +54,29 @@ Where the brief is silent:
 - Tabs follow each other's moves. One that slept through some catches up at its next move, which
   then has to be made again. Browsers have no lock on this storage, so if two tabs save within a few
   milliseconds, the later one's shares stand.
+
+Gleaning:
+
+- You spell a word by touching the dial's letters or typing in the field, in either case. Spaces at
+  its ends are ignored, and trying nothing does nothing. Trying never changes a share.
+- A word that's in the basket or already found is picked up. Any other is refused if it isn't built
+  in, or else if it has no stretch. Otherwise it's found and picked up, even if it suits no crop.
+- Each try empties the field, and its reply stays until the next one.
+- Once a word is begun, or the field has the focus, H is a letter. At other times it's still Hint.
+- Found words are listed alphabetically, apart from the basket, and are played by the same rules.
+  Each day keeps its own through Clear, Undo and reloads, and those of different tabs are all kept.
+- A word outside the basket is useful if one of its stretches suits one of the day's crops.
+- The finest harvest goes to any won board with at least the most letters that the basket alone
+  allows. The page says that no way has more only if that's true with every built-in word.
+- The gleaner's harvest goes to a won board that has as many found words as any won board could, were
+  every built-in word found. It's kept beside the day's other medal, and is never lost. A day on
+  which no won board can use a found word has no such medal and no Clue, and says so.
+- Hints use only the basket and the words found so far. Finding a word puts a hint away.
+- A clue gives the first hour and the length of an unfound word, from a board that earns the gleaner's
+  harvest with the fewest words unfound. It stays the same until another word is found. The next one
+  has to be asked for.
+- A saved word that can't be found on its day is left out. So is a saved share whose word hasn't been
+  found, and finding the word doesn't bring that share back.
 
 ## What's proved
 
