@@ -8,7 +8,8 @@ import ./spelling { fits, trace_word }
 // `shares` has an entry for each of the puzzle's farmers, in the same order.
 pub type Board { pub readonly puzzle: Puzzle, pub readonly shares: List<Share?> }
   claim @shares.size == @puzzle.farmers.size
-  // Every share is one of the puzzle's words, spelled clockwise from its first hour to its last.
+  // Every share is a basket word or a found word, spelled clockwise from its first hour to its
+  // last.
   claim every entry in @shares {
     if entry is some(share) { is_on_offer(@puzzle, share) }
   }
@@ -20,7 +21,8 @@ pub type Board { pub readonly puzzle: Puzzle, pub readonly shares: List<Share?> 
   }
 
 pub spec fn is_on_offer(puzzle: Puzzle, share: Share) -> Bool {
-  puzzle.words.has(share.word) and fits(puzzle.dial, share.word, share.stretch)
+  (puzzle.words.has(share.word) or puzzle.found.has(share.word))
+    and fits(puzzle.dial, share.word, share.stretch)
 }
 
 pub spec fn are_apart(a: Share, b: Share) -> Bool {
@@ -108,7 +110,7 @@ pub fn Board.refusal(self, farmer: Int, share: Share) -> Refusal? {
       and any hour in 0..hours_in_day { held.stretch.covers(hour) and share.stretch.covers(hour) }
   }
 
-  if not @puzzle.words.has(share.word) { return :not_on_offer }
+  if not @puzzle.has_word(share.word) { return :not_on_offer }
   if trace_word(@puzzle.dial, share.word, share.stretch) is none { return :not_on_offer }
   if @holder_of(share.word) is some(holder) and holder != farmer { return :word_taken(holder) }
 

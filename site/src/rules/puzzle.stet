@@ -5,7 +5,15 @@ import ./crops { Crop }
 import ./spelling { Dial, Word, fits, trace_word }
 
 pub data Farmer { name: Text, crop: Crop }
-pub data Puzzle { dial: Dial, farmers: List<Farmer>, words: List<Word> }
+
+// `words` is the day's basket, and `found` has the words that have been gleaned from the dial.
+pub data Puzzle { dial: Dial, farmers: List<Farmer>, words: List<Word>, found: List<Word> = [] }
+
+pub fn Puzzle.has_word(self, word: Word) -> Bool {
+  claim result == (@words.has(word) or @found.has(word))
+
+  @words.has(word) or @found.has(word)
+}
 
 // A farmer's word, and the hours that it claims.
 pub data Share { word: Word, stretch: Stretch }

@@ -39,8 +39,8 @@ pub fn solutions(puzzle: Puzzle) -> List<List<Share>> {
 fn all_offers(puzzle: Puzzle) -> List<Share> {
   claim every share: Share { result.has(share) == is_on_offer(puzzle, share) }
 
-  puzzle.words.flat_map(word => stretches_for(puzzle.dial, word)
-    .map(stretch => Share { word, stretch }))
+  words = puzzle.words + puzzle.found
+  words.flat_map(word => stretches_for(puzzle.dial, word).map(stretch => Share { word, stretch }))
 }
 
 // Every way to add one of `shares` to one of `plans`.
