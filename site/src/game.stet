@@ -3,8 +3,10 @@ import json { RawJson }
 import storage
 import extra/undo { History }
 import ./days { Day }
+import ./generator/lexicon { lexicon }
 import ./progress
 import ./rules/board { Board }
+import ./rules/gleaning { fully_gleaned }
 import ./rules/hints { Hint, finest_of, hint_for }
 import ./rules/medals { Medal, better_of, medal_for }
 import ./rules/offers { Offer, next_in_need, offers_for }
@@ -35,9 +37,14 @@ pub helper game(day: Day, puzzle: Puzzle) {
 
   pub live board = Board.restored(puzzle, @saved.value)
 
+  // The puzzle as it would be were every built-in word found, and all the ways to win that.
+  live whole = fully_gleaned(puzzle, lexicon)
+  live all_plans = solutions(@whole)
+
   live plans = solutions(puzzle)
   pub live best_score = most_letters(@plans)
   pub live medal: Medal? = medal_for(@board, @best_score)
+  pub live is_unbeatable = @board.letters() >= most_letters(@all_plans)
 
   // The shares and the medal are saved one after the other, so the medal may have been left out.
   task award_missing_medal {
@@ -49,7 +56,7 @@ pub helper game(day: Day, puzzle: Puzzle) {
   pub live aims_for_finest = @medal is not none or progress.medal_of(day) is not none
 
   pub live hint: Hint? = if @wants_hint {
-    hint_for(@board, if @aims_for_finest { finest_of(@plans) } else { @plans })
+    hint_for(@board, if @aims_for_finest { finest_of(@plans, @best_score) } else { @plans })
   } else {
     none
   }

@@ -1,17 +1,12 @@
 // The words that a player can find on the dial. `lexicon` is always the list of built-in words.
 import ./clock { Stretch }
-import ./puzzle { Puzzle }
+import ./puzzle { Puzzle, is_same_day }
 import ./spelling { Word, fits, stretches_for }
 
 pub spec fn can_be_found(puzzle: Puzzle, lexicon: [Word], word: Word) -> Bool {
   lexicon.has(word)
     and not puzzle.words.has(word)
     and any stretch: Stretch { fits(puzzle.dial, word, stretch) }
-}
-
-// Whether two puzzles differ only in what has been found.
-pub spec fn is_same_day(a: Puzzle, b: Puzzle) -> Bool {
-  a.dial == b.dial and a.farmers == b.farmers and a.words == b.words
 }
 
 // The puzzle as it would be were every built-in word found.
@@ -28,7 +23,7 @@ pub fn fully_gleaned(puzzle: Puzzle, lexicon: [Word]) -> Puzzle {
 // The puzzle as the player has it. `whole` is the fully gleaned one, and a saved word that isn't in
 // it is left out, since anyone can edit a save.
 pub fn gleaned_so_far(whole: Puzzle, saved: [Text]) -> Puzzle {
-  claim is_same_day(result, whole)
+  claim result.grows_into(whole)
   claim every word: Word {
     result.found.has(word) == (whole.found.has(word) and saved.has(word))
   }

@@ -1,9 +1,7 @@
 // A nudge toward whichever solution is nearest to what the player has done.
 import ./board { Board }
 import ./puzzle { Share }
-import ./solver {
-  a_won_board_is_a_solution, follows, letters_in, most_letters, score_of, solutions,
-}
+import ./solver { a_won_board_is_a_solution, follows, letters_in, score_of, solutions }
 
 pub type Hint = try_share(farmer: Int, share: Share) | take_back(farmer: Int)
 
@@ -71,17 +69,16 @@ fn strays(board: Board, plan: [Share]) -> List<Int> {
   farmers
 }
 
-pub fn finest_of(plans: [List<Share>]) -> List<List<Share>> {
+// The plans that earn the finest harvest. With found words, one may have more than `best_score`.
+pub fn finest_of(plans: [List<Share>], best_score: Int) -> List<List<Share>> {
   claim every plan: List<Share> {
-    result.has(plan)
-      == (plans.has(plan) and every other in plans { score_of(other) <= score_of(plan) })
+    result.has(plan) == (plans.has(plan) and score_of(plan) >= best_score)
   }
 
-  best = most_letters(plans)
-  plans.filter(plan => letters_in(plan) == best)
+  plans.filter(plan => letters_in(plan) >= best_score)
 }
 
-// A share that's suggested is never refused, and its crop thrives on it.
+// A share that's suggested is never refused, its crop thrives on it, and the player has its word.
 pub proof fn a_suggestion_can_be_taken(
   board: Board,
   plans: [List<Share>],
@@ -90,11 +87,12 @@ pub proof fn a_suggestion_can_be_taken(
 ) {
   require every plan in plans { solutions(board.puzzle).has(plan) }
   require hint_for(board, plans) == :try_share(farmer, share)
-  claim board.allows(farmer, share)
+  claim board.allows(farmer, share) and board.puzzle.has_word(share.word)
   claim board.puzzle.farmers[farmer].crop.health_on(share.stretch) == :thriving
 }
 
-// "You can't water everyone from here" is true: each won board lacks one of the player's shares.
+// "You can't water everyone from here with the words you have" is true: each board that's won with
+// those words lacks one of the player's shares.
 pub proof fn a_dead_end_is_real(board: Board, won: Board) {
   require won.puzzle == board.puzzle and won.is_solved()
   require hint_for(board, solutions(board.puzzle)) is some(:take_back(_))
@@ -104,10 +102,10 @@ pub proof fn a_dead_end_is_real(board: Board, won: Board) {
 }
 
 // So is "You can't reach the finest harvest from here".
-pub proof fn a_dead_end_for_the_finest_is_real(board: Board, finest: Board) {
+pub proof fn a_dead_end_for_the_finest_is_real(board: Board, finest: Board, best: Int) {
   require finest.puzzle == board.puzzle and finest.is_solved()
-  require finest.score() >= most_letters(solutions(board.puzzle))
-  require hint_for(board, finest_of(solutions(board.puzzle))) is some(:take_back(_))
+  require finest.score() >= best
+  require hint_for(board, finest_of(solutions(board.puzzle), best)) is some(:take_back(_))
   claim any farmer, entry in board.shares { entry is not none and entry != finest.shares[farmer] }
 
   a_won_board_is_a_solution(finest)

@@ -2,7 +2,7 @@
 import json { Json }
 import ./board { Board }
 import ./puzzle { Puzzle }
-import ./solver { a_solution_wins, a_won_board_is_a_solution, most_letters, score_of, solutions }
+import ./solver { a_solution_wins, a_won_board_is_a_solution, a_won_board_stays_a_solution, most_letters, score_of, solutions }
 
 pub table Medal | title: Str {
   watered       | "Every plot watered"
@@ -11,7 +11,7 @@ pub table Medal | title: Str {
 
 Medal is Json
 
-// `best_score` is the most letters that the puzzle allows.
+// `best_score` is the most letters that the basket alone allows.
 pub fn medal_for(board: Board, best_score: Int) -> Medal? {
   claim (result is not none) == board.is_solved()
   claim (result == :finest) == (board.is_solved() and board.score() >= best_score)
@@ -20,15 +20,26 @@ pub fn medal_for(board: Board, best_score: Int) -> Medal? {
   if board.letters() >= best_score { :finest } else { :watered }
 }
 
-// The finest harvest goes to a won board exactly when no way of watering everyone has more letters.
-pub proof fn the_finest_is_unbeaten(board: Board, best: Int) {
-  require best == most_letters(solutions(board.puzzle))
+// The finest harvest goes to a won board, whatever its words, exactly when no way of watering
+// everyone from the basket has more letters. `basket` is the puzzle before anything is found.
+pub proof fn the_finest_is_unbeaten(board: Board, basket: Puzzle, best: Int) {
+  require best == most_letters(solutions(basket))
   claim (medal_for(board, best) == :finest)
     == (board.is_solved() and every rival: Board {
-      if wins(rival, board.puzzle) { rival.score() <= board.score() }
+      if wins(rival, basket) { rival.score() <= board.score() }
     })
 
-  the_best_score_is_right(board.puzzle, best)
+  the_best_score_is_right(basket, best)
+}
+
+// When the page says "No way of watering everyone has more", that's so whatever words are found.
+// `whole` is the fully gleaned puzzle.
+pub proof fn no_way_has_more(board: Board, whole: Puzzle, rival: Board) {
+  require board.letters() >= most_letters(solutions(whole))
+  require rival.puzzle.grows_into(whole) and rival.is_solved()
+  claim rival.score() <= board.score()
+
+  a_won_board_stays_a_solution(rival, whole)
 }
 
 // The score that the player is asked to reach can't be beaten, and can be reached.

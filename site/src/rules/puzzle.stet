@@ -15,6 +15,15 @@ pub fn Puzzle.has_word(self, word: Word) -> Bool {
   @words.has(word) or @found.has(word)
 }
 
+// Whether two puzzles differ only in what has been found.
+pub spec fn is_same_day(a: Puzzle, b: Puzzle) -> Bool {
+  a.dial == b.dial and a.farmers == b.farmers and a.words == b.words
+}
+
+pub spec fn Puzzle.grows_into(self, later: Puzzle) -> Bool {
+  is_same_day(self, later) and every word in @found { later.found.has(word) }
+}
+
 // A farmer's word, and the hours that it claims.
 pub data Share { word: Word, stretch: Stretch }
 Share is Json

@@ -98,6 +98,14 @@ pub proof fn a_won_board_is_a_solution(board: Board) {
   scores_agree(board.shares, plan)
 }
 
+// Finding more words takes away no way of winning.
+pub proof fn a_won_board_stays_a_solution(board: Board, later: Puzzle) {
+  require board.is_solved() and board.puzzle.grows_into(later)
+  claim any plan in solutions(later) { follows(board, plan) and score_of(plan) == board.score() }
+
+  a_won_board_is_a_solution(board)
+}
+
 pub proof fn a_solution_wins(puzzle: Puzzle, plan: List<Share>) {
   require solutions(puzzle).has(plan)
   claim any board: Board {

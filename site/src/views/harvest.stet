@@ -15,7 +15,8 @@ pub view Harvest(play: game, day: Day, medal: Medal) {
       "Your words have {play.board.letters()} letters. "
       match medal {
         :watered => "The finest harvest has {play.best_score}. Can you find it?"
-        :finest => "No way of watering everyone has more."
+        :finest if play.is_unbeatable => "No way of watering everyone has more."
+        :finest => "The basket alone allows {play.best_score}, but the dial’s words can beat yours."
       }
     </p>
     if day.following(@dates.today) is some(next) {

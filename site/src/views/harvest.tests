@@ -40,6 +40,17 @@ test "watering every plot wins a medal, and the most letters win a better one, w
   expect harvest(tab)[0] == "Every plot watered" and medals_in_almanac(tab) == (0, 1)
 }
 
+test "the finest harvest isn't called unbeatable if a word that's still unfound would beat it" {
+  tab = open_tab("/?day=5")
+  give(tab, "FOREST", "3 to 11")
+  give(tab, "PORE", "15 to 20")
+  give(tab, "MOST", "21 to 1")
+  expect harvest(tab) == [
+    "The finest harvest",
+    "Your words have 14 letters. The basket alone allows 14, but the dial’s words can beat yours.",
+  ]
+}
+
 test "a word for everyone wins nothing while a plot is flooded" {
   tab = open_tab("/")
   give(tab, "MOON", "18 to 2")

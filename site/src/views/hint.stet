@@ -12,7 +12,10 @@ pub view HintNote(play: game, hint: Hint) {
       :try_share(
         farmer, share,
       ) => "Try {share.word} for {@farmers[farmer].name}, from {ends_text(share.stretch)}."
-      :take_back(farmer) => "You can’t {@aim} from here. Take back {@farmers[farmer].name}’s word."
+      :take_back(farmer) => {
+        "You can’t {@aim} from here with the words you have. "
+        "Take back {@farmers[farmer].name}’s word."
+      }
     }
   </p>
 }

@@ -21,7 +21,8 @@ test "a hint says when the player is at a dead end" {
   tab = open_tab("/")
   give(tab, "WATERMELON", "6 to 2")
   tab.press("h")
-  expect hints(tab) == ["You can’t water everyone from here. Take back Amina’s word."]
+  expect hints(tab)
+    == ["You can’t water everyone from here with the words you have. Take back Amina’s word."]
 }
 
 test "once a day is watered, the hints lead to the finest harvest, and then stop" {
@@ -29,7 +30,9 @@ test "once a day is watered, the hints lead to the finest harvest, and then stop
   give(tab, "RING", "11 to 16")
   give(tab, "HAT", "7 to 9")
   tab.click("Hint")
-  expect hints(tab) == ["You can’t reach the finest harvest from here. Take back Amina’s word."]
+  expect hints(tab) == [
+    "You can’t reach the finest harvest from here with the words you have. Take back Amina’s word.",
+  ]
   tab.click("Clear")
   for _ in 0..2 {
     tab.click("Hint")
@@ -47,7 +50,8 @@ test "a hint names the farmer whose word is wrong, and spares one whose word is 
   give(tab, "MOON", "18 to 2")
   tab.click("Amina")
   tab.click("Hint")
-  expect hints(tab) == ["You can’t water everyone from here. Take back Bashir’s word."]
+  expect hints(tab)
+    == ["You can’t water everyone from here with the words you have. Take back Bashir’s word."]
   expect chosen_farmer(tab) == "Bashir"
 }
 
