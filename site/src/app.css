@@ -6,7 +6,7 @@ h1 { margin: 0 auto 0 0; color: var(--primary-text); font-size: 1.35rem }
 main {
   display: grid;
   grid-template:
-    "village heading choices" auto
+    "village heading spelling" auto
     "village spring choices" 1fr
     / clamp(280px, 23vw, 340px) 1fr clamp(270px, 24vw, 350px);
   gap: 10px 24px;
@@ -19,6 +19,7 @@ hgroup p { margin: 2px auto 0; max-width: 36rem; color: var(--muted-foreground);
 
 .village { grid-area: village }
 .spring { grid-area: spring; justify-self: center; width: min(100%, max(100dvh - 200px, 420px)) }
+.spelling { grid-area: spelling }
 .choices { grid-area: choices; display: grid; align-content: start; gap: 10px }
 
 /* The dial shows the offer that's pointed at, so it stays in sight beside a long list of them. */
@@ -28,7 +29,7 @@ hgroup p { margin: 2px auto 0; max-width: 36rem; color: var(--muted-foreground);
 
 /* On a tablet the farmers stand in a row, above the dial and the words. */
 @media (max-width: 1079px) {
-  main { grid-template: "heading heading" auto "village village" auto "spring choices" 1fr / 3fr 2fr; gap: 12px 20px }
+  main { grid-template: "heading heading" auto "village village" auto "spring spelling" auto "spring choices" 1fr / 3fr 2fr; gap: 12px 20px }
   .village { min-width: 0 }
 }
 
@@ -38,7 +39,7 @@ hgroup p { margin: 2px auto 0; max-width: 36rem; color: var(--muted-foreground);
   h1 { font-size: 1.15rem }
   .label { position: absolute; width: 1px; height: 1px; overflow: hidden; clip-path: inset(50%) }
 
-  main { grid-template: "heading" "village" "spring" "choices" / minmax(0, 1fr); gap: 8px }
+  main { grid-template: "heading" "village" "spring" "spelling" "choices" / minmax(0, 1fr); gap: 8px }
   hgroup h2 { font-size: 1.25rem }
   hgroup small { font-size: 0.9rem }
   hgroup p { font-size: 0.8125rem; line-height: 1.35 }

@@ -12,6 +12,7 @@ import ./views/farmers { Farmers }
 import ./views/harvest { Harvest }
 import ./views/help { Help }
 import ./views/hint { HintNote }
+import ./views/speller { Speller }
 import ./views/toolbar { Toolbar, carry_out, commands }
 import ./views/valley { Valley }
 import ./views/wording { day_text }
@@ -72,6 +73,7 @@ view DayScreen(day: Day) {
         <Dial play={@play}/>
         <Toolbar play={@play}/>
       </div>
+      <div class="spelling"><Speller play={@play}/></div>
       <div class="choices">
         <Basket play={@play}/>
         <div aria-live="polite">

@@ -6,13 +6,14 @@ import ./days { Day }
 import ./generator/lexicon { lexicon }
 import ./progress
 import ./rules/board { Board }
-import ./rules/gleaning { fully_gleaned }
+import ./rules/gleaning { Outcome, fully_gleaned, gleaned_so_far, outcome_of, useful_count }
 import ./rules/hints { Hint, finest_of, hint_for }
 import ./rules/medals { Medal, better_of, medal_for }
 import ./rules/offers { Offer, next_in_need, offers_for }
 import ./rules/puzzle { Puzzle, Share }
 import ./rules/solver { most_letters, solutions }
 import ./rules/spelling { Word }
+import ./saves { read_texts }
 
 // `decode_saved` has the compiler check that old saves can still be read. If it fails, each share
 // is read by itself, so that one that's damaged doesn't cost the others.
@@ -35,14 +36,25 @@ pub helper game(day: Day, puzzle: Puzzle) {
     on.outside_change: follow_other_tab(),
   )
 
-  pub live board = Board.restored(puzzle, @saved.value)
+  live found = storage.slot(
+    "found/{day.save_key()}",
+    List<Text>(),
+    from_text: read_texts,
+    on.outside_change: put_hint_away(),
+  )
 
   // The puzzle as it would be were every built-in word found, and all the ways to win that.
   live whole = fully_gleaned(puzzle, lexicon)
   live all_plans = solutions(@whole)
 
-  live plans = solutions(puzzle)
-  pub live best_score = most_letters(@plans)
+  live so_far = gleaned_so_far(@whole, @found.value)
+  live plans = solutions(@so_far)
+  pub live board = Board.restored(@so_far, @saved.value)
+
+  pub live useful_found = useful_count(@so_far)
+  pub live useful_in_all = useful_count(@whole)
+
+  pub live best_score = most_letters(solutions(puzzle))
   pub live medal: Medal? = medal_for(@board, @best_score)
   pub live is_unbeatable = @board.letters() >= most_letters(@all_plans)
 
@@ -112,6 +124,10 @@ pub helper game(day: Day, puzzle: Puzzle) {
   // A word that has been given out leads to its farmer, who may move to another of its stretches.
   pub fn choose_word(word: Word) {
     pick_up(if @word == word { none } else { word })
+    turn_to_holder(word)
+  }
+
+  fn turn_to_holder(word: Word) {
     if @board.holder_of(word) is some(holder) { @farmer = holder }
   }
 
@@ -126,6 +142,42 @@ pub helper game(day: Day, puzzle: Puzzle) {
     @word = none
     @pointed_share = none
   }
+
+  // The word so far, and what came of the last one that was tried.
+  pub var spelling = ""
+  pub var outcome: Outcome? = none
+
+  pub fn spell(letters: Text) { @spelling = letters }
+
+  pub fn try_word() {
+    letters = @spelling.trim().upper_ascii()
+    if letters.is_empty() { return }
+
+    @found.read_again()
+    tried = outcome_of(@so_far, lexicon, letters)
+    if tried is :found(word) { add_found(word) }
+    if tried is :found(word) | :known(word) {
+      pick_up(word)
+      turn_to_holder(word)
+    }
+
+    @outcome = tried
+    @spelling = ""
+  }
+
+  fn add_found(word: Word) {
+    // The save may have a share that was left out for want of this word, and it mustn't come back.
+    if @saved.value.any(entry => entry?.word == word) { _ = keep(@board.shares) }
+    save_found(word)
+    put_hint_away()
+  }
+
+  // This adds to the newest list, so that another tab's words are kept.
+  fn save_found(word: Text) {
+    @found.change(words => if not words.has(word) { words.push(word) })
+  }
+
+  fn put_hint_away() { @wants_hint = false }
 
   pub fn ask_for_hint() {
     @wants_hint = true
@@ -155,7 +207,7 @@ pub helper game(day: Day, puzzle: Puzzle) {
   }
 
   pub fn start_over() {
-    if make_move(Board(puzzle)) { move_on(0) }
+    if make_move(Board(@so_far)) { move_on(0) }
   }
 
   pub fn undo() {
@@ -185,7 +237,10 @@ pub helper game(day: Day, puzzle: Puzzle) {
   // After another tab has played, Undo here would erase its moves, and a hint would be unasked for.
   fn follow_other_tab() {
     @history.clear()
-    @wants_hint = false
+    put_hint_away()
+
+    // Its shares may use a word that it found while this tab was asleep.
+    @found.read_again()
   }
 
   // A tab that was asleep may have missed another's moves. If so, it takes those up in place of
@@ -195,8 +250,13 @@ pub helper game(day: Day, puzzle: Puzzle) {
     @saved.read_again()
     if @saved.value != seen { return false }
 
+    // A share only comes back if its word does, so words that couldn't be saved are tried again.
+    if @found.has_failed {
+      for word in copy @so_far.found { save_found(word) }
+    }
+
     @saved.set(shares)
-    @wants_hint = false
+    put_hint_away()
     if @medal is some(medal) { progress.award(day, medal) }
     true
   }

@@ -25,3 +25,13 @@ pub fn is_on_screen(tab: BrowserTab, target: Str, window_height: Int) -> Bool {
   // A browser scrolls by whole pixels.
   box.y > -1.0 and box.y + box.height < F64(window_height + 1)
 }
+
+// Types some letters, and tries them.
+pub fn find(tab: BrowserTab, letters: Str) {
+  tab.type("Your word", letters)
+  tab.press("enter")
+}
+
+pub fn found_words(tab: BrowserTab) -> List<Text> { tab.texts(css(".found .word")) }
+pub fn offered_ends(tab: BrowserTab) -> List<Text> { tab.texts(css(".offer .ends")) }
+pub fn reply(tab: BrowserTab) -> Text { tab.texts(css(".reply")).join("") }

@@ -2,6 +2,11 @@
 
 .words { display: flex; flex-wrap: wrap; gap: 7px; outline: none }
 
+.useful { margin: 12px 0 0; padding-top: 8px; border-top: 1px solid var(--stone); color: var(--muted-foreground); font-size: 0.95rem }
+
+/* Hundreds of words can be found, and the offers mustn't be pushed out of reach. */
+.found { max-height: 10.5rem; margin: 4px -4px -4px; padding: 4px; overflow-y: auto }
+
 .word {
   width: auto;
   padding: 7px 11px;

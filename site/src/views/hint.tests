@@ -1,5 +1,5 @@
 import test_tabs { BrowserTab, css, open_tab }
-import ../player { chosen_farmer, give, is_on_screen, offers }
+import ../player { chosen_farmer, find, give, is_on_screen, offers }
 
 with test_tabs
 
@@ -62,6 +62,21 @@ test "a hint that's asked for by key is drawn, though the pointer rests on anoth
   tab.press("h")
   expect hints(tab) == ["Try HAT for Bashir, from 7 to 9."]
   expect tab.texts(css(".ribbon.suits text")).join("") == "HAT"
+}
+
+test "hints use the words found so far, and no others" {
+  tab = open_tab("/?day=4")
+  find(tab, "pair")
+  tab.click("Omar")
+  tab.click(css(".offer .ends", text: "11 to 14"))
+  tab.click("Hint")
+  expect hints(tab)
+    == ["You can’t water everyone from here with the words you have. Take back Omar’s word."]
+
+  find(tab, "lea")
+  expect hints(tab) == []
+  tab.click("Hint")
+  expect hints(tab) == ["Try LEA for Dalia, from 0 to 6."]
 }
 
 test "a hint can be read on a phone without looking for it" {

@@ -1,0 +1,16 @@
+.speller { display: flex; flex-flow: row wrap; align-items: stretch; gap: 2px 6px }
+
+input {
+  flex: 1 1 0;
+  min-width: 0;
+  border-color: var(--stone-edge);
+  background: var(--tablet);
+  font: 700 1.1rem var(--font-heading);
+  letter-spacing: 0.08em;
+  text-transform: uppercase;
+}
+
+input::placeholder { font: italic 1rem var(--font-heading); letter-spacing: 0; text-transform: none }
+
+/* The reply's line is always there, so that nothing moves when it comes. */
+.reply { flex-basis: 100%; min-height: 1.4em; margin: 0; padding-inline: 4px; font-size: 0.875rem; line-height: 1.4; overflow-wrap: anywhere }
