@@ -39,12 +39,16 @@ hgroup p { margin: 2px auto 0; max-width: 36rem; color: var(--muted-foreground);
   h1 { font-size: 1.15rem }
   .label { position: absolute; width: 1px; height: 1px; overflow: hidden; clip-path: inset(50%) }
 
-  main { grid-template: "heading" "village" "spring" "spelling" "choices" / minmax(0, 1fr); gap: 8px }
+  main { grid-template: "heading" "village" "clock" "spelling" "tools" "choices" / minmax(0, 1fr); gap: 6px }
   hgroup h2 { font-size: 1.25rem }
   hgroup small { font-size: 0.9rem }
   hgroup p { font-size: 0.8125rem; line-height: 1.35 }
 
-  .spring { width: min(100%, 460px) }
+  /* The word goes right under the dial, which leaves room for it on the first screen if it can. */
+  .spring { display: contents }
+  .clock { grid-area: clock; justify-self: center; width: min(100%, 460px, max(100svh - 334px, 300px)) }
+  .spelling { justify-self: center; width: min(100%, 460px) }
+  .tools { grid-area: tools }
 
   /* Without this the page would get shorter at each gift, and jump under the player's finger. */
   .choices { min-height: 340px; gap: 8px }

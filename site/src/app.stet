@@ -12,7 +12,7 @@ import ./views/farmers { Farmers }
 import ./views/harvest { Harvest }
 import ./views/help { Help }
 import ./views/hint { HintNote }
-import ./views/speller { Speller }
+import ./views/speller { Speller, continue_word }
 import ./views/toolbar { Toolbar, carry_out, commands }
 import ./views/valley { Valley }
 import ./views/wording { day_text }
@@ -51,7 +51,10 @@ view DayScreen(day: Day) {
 
   <div
     class="page"
-    on.keydown={if @listener.press(event, commands) is some(order) { carry_out(@play, order) }}
+    on.keydown={
+      if continue_word(@play, event) { return }
+      if @listener.press(event, commands) is some(order) { carry_out(@play, order) }
+    }
   >
     <Valley board={@play.board}/>
     <header>
@@ -70,8 +73,8 @@ view DayScreen(day: Day) {
       </hgroup>
       <div class="village"><Farmers play={@play}/></div>
       <div class="spring">
-        <Dial play={@play}/>
-        <Toolbar play={@play}/>
+        <div class="clock"><Dial play={@play}/></div>
+        <div class="tools"><Toolbar play={@play}/></div>
       </div>
       <div class="spelling"><Speller play={@play}/></div>
       <div class="choices">

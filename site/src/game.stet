@@ -149,6 +149,12 @@ pub helper game(day: Day, puzzle: Puzzle) {
 
   pub fn spell(letters: Text) { @spelling = letters }
 
+  pub fn rub_out() {
+    var letters = @spelling.trim_end().chars.list()
+    _ = letters.pop()
+    @spelling = letters.map(letter => "{letter}").join("")
+  }
+
   pub fn try_word() {
     letters = @spelling.trim().upper_ascii()
     if letters.is_empty() { return }

@@ -4,6 +4,8 @@
   font-family: var(--font-heading);
   text-anchor: middle;
   user-select: none;
+  touch-action: manipulation;
+  -webkit-tap-highlight-color: transparent;
 }
 
 text { dominant-baseline: central }
@@ -11,7 +13,7 @@ text { dominant-baseline: central }
 .stone { fill: var(--stone); stroke: var(--stone-edge); stroke-width: 3 }
 .channel { fill: none; stroke: var(--stone-edge); stroke-width: 30; opacity: 0.4 }
 
-.tile { --face: #fff8e7; --ink: #40301c }
+.tile { --face: #fff8e7; --ink: #40301c; cursor: pointer }
 .tile.night { --face: #282d5c; --ink: #f3ecd0 }
 .tile path { fill: var(--face); stroke: var(--stone); stroke-width: 2.5; transition: fill 0.25s }
 .tile text { fill: var(--ink) }
@@ -19,6 +21,7 @@ text { dominant-baseline: central }
 .numeral { font: 14px var(--font-sans); opacity: 0.8 }
 
 .tile circle { fill: none }
+.tile:active circle { stroke: var(--ink); stroke-width: 2 }
 .tile.owned path { fill: color-mix(in srgb, var(--own) 26%, var(--face)); stroke: #fff8e7 }
 .tile.owned.night path { fill: color-mix(in srgb, var(--own) 55%, var(--face)) }
 .tile.owned .letter { opacity: 0.6 }

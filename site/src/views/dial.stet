@@ -4,12 +4,14 @@ import ../rules/clock { Hour, Stretch, hours_in_day, is_night }
 import ./geometry { arc, band, middle_of, placed_at }
 import ./ribbons { Ribbons }
 import ./sky { Sky }
+import ./speller { touch_letter }
 
 const channel_radius = 276.0
 
 pub view Dial(play: game) {
   <svg
     class="dial"
+    id="dial"
     viewBox="-300 -300 600 600"
     role="img"
     aria-label="The dial, from midnight: {play.board.puzzle.dial}"
@@ -37,11 +39,14 @@ view Tile(play: game, hour: Hour) {
   live owner = play.previewed_board.owner_of(hour)
   live share = if @owner is some(owner) { play.previewed_board.shares[owner] } else { none }
 
+  // Typing does the same as this click, for the keyboard.
   <g
     class="tile color-{@owner else 0}"
+    role="presentation"
     class.night={is_night(hour)}
     class.owned={@owner is not none}
     class.spelled={@share is some(share) and share.letter_hours(@dial).has(hour)}
+    on.click={touch_letter(play, Char(@dial[hour]), event)}
   >
     <path d={band(180.0, 256.0, F64(hour), F64(hour + 1))}/>
     <text class="numeral" transform={placed_at(243.0, middle_of(hour))}>"{hour}"</text>

@@ -58,3 +58,8 @@
   .share b { letter-spacing: 0; overflow-wrap: anywhere }
   .take-back { top: -5px; right: -3px; width: 26px; min-width: 0; height: 26px; min-height: 0; padding: 0 }
 }
+
+/* On a short phone, the dial and the word that's being spelled need the room. */
+@media (max-width: 699px) and (max-height: 740px) {
+  .picture { justify-self: center; width: min(100%, 53px) }
+}

@@ -12,5 +12,7 @@ input {
 
 input::placeholder { font: italic 1rem var(--font-heading); letter-spacing: 0; text-transform: none }
 
+.rub-out { border: 1px solid var(--stone-edge); background: var(--paper) }
+
 /* The reply's line is always there, so that nothing moves when it comes. */
-.reply { flex-basis: 100%; min-height: 1.4em; margin: 0; padding-inline: 4px; font-size: 0.875rem; line-height: 1.4; overflow-wrap: anywhere }
+.reply { flex-basis: 100%; min-height: 1.4em; padding-inline: 4px; font-size: 0.875rem; line-height: 1.4; overflow-wrap: anywhere }

@@ -1,9 +1,17 @@
 // The field in which a word is spelled, and the reply to it.
+import icons { Icon }
 import ../game { game }
 import ../rules/gleaning { Outcome }
 
 pub view Speller(play: game) {
-  <form class="speller" on.submit={play.try_word()}>
+  <form
+    class="speller"
+    id="speller"
+    on.submit={
+      play.try_word()
+      bring_into_sight()
+    }
+  >
     <input
       id="spelling"
       aria-label="Your word"
@@ -13,13 +21,55 @@ pub view Speller(play: game) {
       autocorrect="off"
       spellcheck="false"
       value={play.spelling}
-      on.input={play.spell(value)}
+      on.input={spell(play, value)}
     />
+    <button
+      type="button"
+      class="icon rub-out"
+      aria-label="Rub out the last letter"
+      on.click={
+        play.rub_out()
+        go_on_typing(event)
+      }
+    >
+      <Icon name={icons.delete}/>
+    </button>
     <button class="primary" on.click={go_on_typing(event)}>"Try"</button>
-    <p class="reply" role="status">
+    <div class="reply" aria-live="polite">
       if play.outcome is some(outcome) { {reply_text(play, outcome)} }
-    </p>
+    </div>
   </form>
+}
+
+pub fn touch_letter(play: game, letter: Char, click: PointerEvent) {
+  spell(play, "{play.spelling}{letter}")
+  go_on_typing(click)
+}
+
+// Once a word is begun, a letter key adds to it wherever the focus is, and so isn't a shortcut.
+// This returns false for any other key.
+pub fn continue_word(play: game, key: KeyEvent) -> Bool {
+  if play.spelling.is_blank() or key.in_text_field or key.ctrl or key.meta or key.alt {
+    return false
+  }
+
+  if key.key.upper_ascii().bytes is not ['A'..='Z'] { return false }
+
+  key.prevent_default()
+  spell(play, play.spelling + key.key)
+  Window.focus("spelling")
+  true
+}
+
+fn spell(play: game, letters: Text) {
+  play.spell(letters)
+  bring_into_sight()
+}
+
+// If a window is too low for both, it's the word that shows.
+fn bring_into_sight() {
+  Window.scroll_into_view("dial")
+  Window.scroll_into_view("speller")
 }
 
 // In the field, the next key is a letter and not a shortcut. But after a touch, the focus would

@@ -1,6 +1,6 @@
-import test_tabs { BrowserTab, css, open_tab }
+import test_tabs { BrowserTab, css, open_blank_tab, open_tab }
 import ../player {
-  chosen_farmer, find, found_words, give, offered_ends, offers, pick, reply, shares,
+  chosen_farmer, find, found_words, give, is_on_screen, offered_ends, offers, pick, reply, shares,
 }
 
 with test_tabs
@@ -70,4 +70,77 @@ test "a found word is played by the same rules as the basket's" {
     and tab.texts(css(".found .crowded-out")) == ["SING"]
   pick(tab, "SING")
   expect offers(tab) == ["12 to 16 5 hours Runs into Amina’s hours"]
+}
+
+fn hour(number: Int) -> Text { css(".tile .numeral", text: "{number}") }
+
+test "a word can be spelled on the dial, and is offered every stretch, whichever was touched" {
+  tab = open_tab("/?day=1")
+  for number in [13, 14, 16] { tab.click(hour(number)) }
+  expect tab.value("Your word") == "FIG"
+  tab.click("Rub out the last letter")
+  expect tab.value("Your word") == "FI"
+  tab.click(hour(15))
+  tab.press("enter")
+  expect found_words(tab) == ["FIN"] and tab.value("Your word") == ""
+  expect offered_ends(tab) == ["13 to 15", "4 to 15", "13 to 2", "4 to 2"]
+  expect shares(tab) == ["No water yet", "No water yet"]
+}
+
+test "rubbing out takes one whole letter, if there is one" {
+  (before, after) = each(("", ""), ("a", ""), ("fig  ", "fi"), ("café", "caf"))
+  tab = open_tab("/")
+  tab.type("Your word", before)
+  tab.click("Rub out the last letter")
+  expect tab.value("Your word") == after
+}
+
+test "a word that's begun with a finger can be finished with keys, and H is then a letter" {
+  tab = open_blank_tab()
+  tab.add_touch_screen()
+  tab.visit("/?day=1")
+  tab.tap(hour(6))
+  expect not tab.is_focused("Your word")
+  press_each(tab, "heel")
+  expect tab.value("Your word") == "Wheel" and tab.count(css(".hint")) == 0
+  tab.press("enter")
+  expect found_words(tab) == ["WHEEL"]
+}
+
+fn is_all_in_sight(tab: BrowserTab) -> Bool {
+  [".dial", "#spelling", ".reply"].all(part => is_on_screen(tab, css(part), 664))
+}
+
+fn open_phone(address: Str) -> BrowserTab {
+  tab = open_blank_tab()
+  tab.add_touch_screen()
+  tab.resize(390, 664)
+  tab.visit(address)
+  tab
+}
+
+test "on a phone, the dial, the word and the reply are in sight together, wherever the page was" {
+  set_time_limit(120s)
+  tab = open_phone(each("/?day=2", "/?day=10"))
+  for scroll in [-2000.0, 420.0] {
+    tab.scroll_by(css(".dial"), 0.0, scroll)
+    tab.tap(hour(0))
+    expect is_all_in_sight(tab)
+    tab.scroll_by(css(".dial"), 0.0, scroll)
+    tab.tap("Try")
+    expect reply(tab).ends_with("isn’t in the village’s word list.") and is_all_in_sight(tab)
+    tab.scroll_by(css(".dial"), 0.0, scroll)
+    find(tab, "oar")
+    expect found_words(tab) == ["OAR"] and is_all_in_sight(tab)
+  }
+}
+
+test "on a phone, each day opens with room to spell, so the dial doesn't move under a finger" {
+  set_time_limit(120s)
+  tab = open_phone("/?date=2027-01-09")
+  expect is_all_in_sight(tab)
+  for day in 1..=12 {
+    tab.visit("/?day={day}")
+    expect is_all_in_sight(tab)
+  }
 }

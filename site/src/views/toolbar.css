@@ -4,6 +4,6 @@ button:enabled:hover { border-color: var(--primary-text) }
 button:disabled { opacity: 1; color: color-mix(in srgb, var(--foreground) 40%, var(--paper)) }
 
 @media (max-width: 699px) {
-  .toolbar { gap: 4px; margin-top: 6px }
+  .toolbar { gap: 4px; margin-top: 0 }
   button { padding-inline: 8px }
 }
