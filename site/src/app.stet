@@ -13,6 +13,7 @@ import ./views/harvest { Harvest }
 import ./views/help { Help }
 import ./views/hint { HintNote }
 import ./views/speller { Speller, continue_word }
+import ./views/targets { Targets }
 import ./views/toolbar { Toolbar, carry_out, commands }
 import ./views/valley { Valley }
 import ./views/wording { day_text }
@@ -78,6 +79,7 @@ view DayScreen(day: Day) {
       </div>
       <div class="spelling"><Speller play={@play}/></div>
       <div class="choices">
+        <Targets play={@play}/>
         <Basket play={@play}/>
         <div aria-live="polite">
           if @play.hint is some(hint) { <HintNote play={@play} hint={hint}/> }

@@ -6,6 +6,7 @@ import ./days { Day }
 import ./generator/lexicon { lexicon }
 import ./progress
 import ./rules/board { Board }
+import ./rules/gleaner { earns_gleaners_harvest, most_found }
 import ./rules/gleaning { Outcome, fully_gleaned, gleaned_so_far, outcome_of, useful_count }
 import ./rules/hints { Hint, finest_of, hint_for }
 import ./rules/medals { Medal, better_of, medal_for }
@@ -58,10 +59,16 @@ pub helper game(day: Day, puzzle: Puzzle) {
   pub live medal: Medal? = medal_for(@board, @best_score)
   pub live is_unbeatable = @board.letters() >= most_letters(@all_plans)
 
+  pub live gleaners_target = most_found(@all_plans, @whole)
+  pub live is_gleaners_harvest = earns_gleaners_harvest(@board, @gleaners_target)
+
   // The shares and the medal are saved one after the other, so the medal may have been left out.
   task award_missing_medal {
     held = progress.medal_of(day)
     if @medal is some(medal) and better_of(held, medal) != held { progress.award(day, medal) }
+    if @is_gleaners_harvest and not progress.has_gleaners_harvest(day) {
+      progress.award_gleaners_harvest(day)
+    }
   }
 
   var wants_hint = false
@@ -264,6 +271,7 @@ pub helper game(day: Day, puzzle: Puzzle) {
     @saved.set(shares)
     put_hint_away()
     if @medal is some(medal) { progress.award(day, medal) }
+    if @is_gleaners_harvest { progress.award_gleaners_harvest(day) }
     true
   }
 }

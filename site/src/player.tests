@@ -35,3 +35,11 @@ pub fn find(tab: BrowserTab, letters: Str) {
 pub fn found_words(tab: BrowserTab) -> List<Text> { tab.texts(css(".found .word")) }
 pub fn offered_ends(tab: BrowserTab) -> List<Text> { tab.texts(css(".offer .ends")) }
 pub fn reply(tab: BrowserTab) -> Text { tab.texts(css(".reply")).join("") }
+pub fn targets(tab: BrowserTab) -> List<Text> { tab.texts(css(".targets b")) }
+
+// Finds a word, and gives one of its stretches to this farmer.
+pub fn glean_for(tab: BrowserTab, farmer: Str, word: Str, ends: Str) {
+  tab.click(farmer)
+  find(tab, word)
+  tab.click(css(".offer .ends", text: ends))
+}

@@ -3,6 +3,7 @@ import json { RawJson }
 import storage
 import ./days { Day, local_date, season_days }
 import ./rules/medals { Medal, better_of }
+import ./saves { read_texts }
 
 live medals = storage.slot("medals", Map<Text, Medal>(), from_text: read_medals)
 
@@ -23,6 +24,16 @@ pub fn medal_of(day: Day) -> Medal? { @medals.value.get(day.save_key()) }
 pub fn award(day: Day, medal: Medal) {
   key = day.save_key()
   @medals.change(won => won[key] = better_of(won.get(key), medal))
+}
+
+// The days that have the gleaner's harvest, which is kept beside their other medal.
+live gleaned_days = storage.slot("gleaned", List<Text>(), from_text: read_texts)
+
+pub fn has_gleaners_harvest(day: Day) -> Bool { @gleaned_days.value.has(day.save_key()) }
+
+pub fn award_gleaners_harvest(day: Day) {
+  key = day.save_key()
+  @gleaned_days.change(days => if not days.has(key) { days.push(key) })
 }
 
 // The first day of the season that isn't watered, or else today's puzzle.

@@ -17,5 +17,5 @@ h3 { margin: 16px 0 8px; font-size: 1.05rem }
 .day:hover { border-color: var(--primary-text) }
 .day[aria-current] { border-color: var(--primary-text); box-shadow: 0 0 0 1px var(--primary-text) }
 .day small { color: var(--muted-foreground) }
-.won { position: absolute; top: 5px; right: 6px; font-size: 0.8rem }
+.won { position: absolute; top: 5px; right: 6px; display: flex; gap: 2px; font-size: 0.8rem }
 .title { font: 700 1rem/1.25 var(--font-heading) }

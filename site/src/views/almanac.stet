@@ -1,9 +1,9 @@
 // A dialog that lists the days there are to play.
 import time { Date }
 import ../days { Day, season_days }
-import ../progress { medal_of }
+import ../progress { has_gleaners_harvest, medal_of }
 import ../today { calendar }
-import ./harvest { MedalMark }
+import ./harvest { GleanersMark, MedalMark }
 import ./leaflet { Leaflet }
 import ./wording { day_text }
 
@@ -43,7 +43,10 @@ view DayLink(day: Day, title: Str, is_current: Bool, on.pick) {
   <a class="day" href={day.address()} aria-current={if is_current { "page" }} on.click={on.pick()}>
     <small>{day_text(day)}</small>
     <span class="title">{title}</span>
-    if medal_of(day) is some(medal) { <span class="won"><MedalMark medal={medal}/></span> }
+    <span class="won">
+      if medal_of(day) is some(medal) { <MedalMark medal={medal}/> }
+      if has_gleaners_harvest(day) { <GleanersMark/> }
+    </span>
   </a>
 }
 

@@ -6,6 +6,7 @@
 .medal { display: grid; place-items: center; width: 1.7em; height: 1.7em; border-radius: 50% }
 .medal.watered { background: var(--water); color: white }
 .medal.finest { background: radial-gradient(circle at 35% 30%, #ffe28f, #e5a41c); color: #5c3b00 }
+.medal.gleaner { background: #447c2f; color: white }
 .medal :global(svg) { width: 1em; height: 1em }
 
 @media (prefers-reduced-motion: no-preference) {

@@ -5,6 +5,8 @@ import ../game { game }
 import ../rules/medals { Medal }
 import ../today { calendar }
 
+const gleaners_title = "The gleaner’s harvest"
+
 pub view Harvest(play: game, day: Day, medal: Medal) {
   live dates = calendar()
 
@@ -19,6 +21,11 @@ pub view Harvest(play: game, day: Day, medal: Medal) {
         :finest => "The basket alone allows {play.best_score}, but the dial’s words can beat yours."
       }
     </p>
+    if play.is_gleaners_harvest {
+      <GleanersMark/>
+      <h2>{gleaners_title}</h2>
+      <p>"You’ve used as many found words as any won board could."</p>
+    }
     if day.following(@dates.today) is some(next) {
       <a class="button primary" href={next.address()}>
         {invitation(day, next)}<Icon name={icons.arrow_right}/>
@@ -37,5 +44,11 @@ table invitation(day: Day, next: Day) -> Str {
 pub view MedalMark(medal: Medal) {
   <span class="medal {medal.name}" role="img" aria-label={medal.title}>
     <Icon name={if medal == :finest { icons.wheat } else { icons.droplet }}/>
+  </span>
+}
+
+pub view GleanersMark() {
+  <span class="medal gleaner" role="img" aria-label={gleaners_title}>
+    <Icon name={icons.sprout}/>
   </span>
 }

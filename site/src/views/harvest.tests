@@ -1,7 +1,7 @@
 import test_tabs { BrowserTab, css, open_tab }
 import time
 import ../days { Day, season_days }
-import ../player { give }
+import ../player { find, found_words, give, glean_for, targets }
 import ../rules/solver { letters_in, solutions }
 
 with test_tabs
@@ -93,4 +93,84 @@ test "a daily puzzle leads to the one before" {
   play_finest(tab, :dated(time.Date { year: 2027, month: 1, day: 1 }))
   tab.click("Play the day before")
   expect tab.address() == "/?date=2026-12-31"
+}
+
+fn titles(tab: BrowserTab) -> List<Text> { tab.texts(css(".harvest h2")) }
+
+fn gleaned_in_almanac(tab: BrowserTab) -> List<Text> {
+  tab.click("Almanac")
+  days = tab.texts(css(".day:has(.gleaner) small"))
+  tab.click("Close")
+  days
+}
+
+test "the gleaner's harvest is kept beside the day's other medal" {
+  tab = open_tab("/?day=1")
+  expect targets(tab) == ["0 letters of 8", "0 found words of 2"]
+  glean_for(tab, "Amina", "SING", "12 to 16")
+  expect targets(tab) == ["4 letters of 8", "1 found word of 2"]
+  glean_for(tab, "Bashir", "ATE", "8 to 10")
+  expect targets(tab) == ["7 letters of 8", "2 found words of 2"]
+  expect titles(tab) == ["Every plot watered", "The gleaner’s harvest"]
+
+  tab.click("Clear")
+  give(tab, "WATER", "6 to 11")
+  give(tab, "FIG", "13 to 16")
+  expect titles(tab) == ["The finest harvest"]
+  tab.reload()
+  expect found_words(tab) == ["ATE", "SING"]
+  expect medals_in_almanac(tab) == (0, 1) and gleaned_in_almanac(tab) == ["Day 1"]
+}
+
+test "enough found words win nothing until every plot thrives" {
+  tab = open_tab("/?day=1")
+  glean_for(tab, "Amina", "ATE", "8 to 10")
+  glean_for(tab, "Bashir", "SING", "12 to 16")
+  expect targets(tab)[1] == "2 found words of 2"
+  expect titles(tab) == [] and gleaned_in_almanac(tab) == []
+}
+
+test "a found word can beat the finest harvest's target, which stays where it was" {
+  tab = open_tab("/?day=5")
+  give(tab, "FOREST", "3 to 11")
+  give(tab, "PORE", "15 to 20")
+  give(tab, "MOST", "21 to 1")
+  find(tab, "lore")
+  tab.click("Take back Yusuf’s word")
+  tab.click("Take back Pilar’s word")
+  give(tab, "MOUTH", "21 to 2")
+  give(tab, "LORE", "16 to 20")
+  expect targets(tab) == ["15 letters against a target of 14", "1 found word of 3"]
+  expect harvest(tab)
+    == ["The finest harvest", "Your words have 15 letters. No way of watering everyone has more."]
+  expect gleaned_in_almanac(tab) == []
+}
+
+test "finding a better word doesn't take the finest harvest from the basket's best" {
+  tab = open_tab("/?day=5")
+  find(tab, "lore")
+  play_finest(tab, :season(5))
+  expect targets(tab)[0] == "14 letters of 14" and tab.is_disabled("Hint")
+}
+
+test "a day on which no won board can use a found word has no gleaner's harvest, and says so" {
+  tab = open_tab("/?date=2027-03-14")
+  expect tab.is_visible("This day has no gleaner’s harvest.")
+  find(tab, "tea")
+  expect found_words(tab) == ["TEA"] and tab.is_visible("1 of 7 useful words found")
+  tab.press("escape")
+  play_finest(tab, :dated(time.Date { year: 2027, month: 3, day: 14 }))
+  expect titles(tab) == ["The finest harvest"] and gleaned_in_almanac(tab) == []
+}
+
+test "a gleaner's harvest doesn't erase another tab's, and is awarded again if its save was lost" {
+  tab = open_tab("/?day=1")
+  tab.store(:local, "gleaned", `["day-3",7]`, is_heard: false)
+  glean_for(tab, "Amina", "SING", "12 to 16")
+  glean_for(tab, "Bashir", "ATE", "8 to 10")
+  expect gleaned_in_almanac(tab) == ["Day 1", "Day 3"]
+
+  tab.store(:local, "gleaned", none, is_heard: false)
+  tab.reload()
+  expect gleaned_in_almanac(tab) == ["Day 1"]
 }
