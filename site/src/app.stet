@@ -11,7 +11,7 @@ import ./views/dial { Dial }
 import ./views/farmers { Farmers }
 import ./views/harvest { Harvest }
 import ./views/help { Help }
-import ./views/hint { HintNote }
+import ./views/hint { ClueNote, HintNote }
 import ./views/speller { Speller, continue_word }
 import ./views/targets { Targets }
 import ./views/toolbar { Toolbar, carry_out, commands }
@@ -79,7 +79,12 @@ view DayScreen(day: Day) {
       </div>
       <div class="spelling"><Speller play={@play}/></div>
       <div class="choices">
-        <Targets play={@play}/>
+        <div>
+          <div aria-live="polite">
+            if @play.clue is some(clue) { <ClueNote clue={clue}/> }
+          </div>
+          <Targets play={@play}/>
+        </div>
         <Basket play={@play}/>
         <div aria-live="polite">
           if @play.hint is some(hint) { <HintNote play={@play} hint={hint}/> }

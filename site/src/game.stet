@@ -6,6 +6,7 @@ import ./days { Day }
 import ./generator/lexicon { lexicon }
 import ./progress
 import ./rules/board { Board }
+import ./rules/clues { Clue, clue_for }
 import ./rules/gleaner { earns_gleaners_harvest, most_found }
 import ./rules/gleaning { Outcome, fully_gleaned, gleaned_so_far, outcome_of, useful_count }
 import ./rules/hints { Hint, finest_of, hint_for }
@@ -79,6 +80,20 @@ pub helper game(day: Day, puzzle: Puzzle) {
   } else {
     none
   }
+
+  live next_clue: Clue? = clue_for(@so_far, @all_plans, @gleaners_target)
+  var asked_clue: Clue? = none
+
+  // Once a clue is answered, the next isn't given away unasked, unless it's that none is missing.
+  pub live clue: Clue? = if @asked_clue is none {
+    none
+  } else if @next_clue == @asked_clue or @next_clue == :none_missing {
+    @next_clue
+  } else {
+    none
+  }
+
+  pub fn ask_for_clue() { @asked_clue = @next_clue }
 
   // The farmer who gets the next share, and the word whose stretches are on offer.
   pub var farmer: Int = next_in_need(@board, 0) else 0

@@ -14,7 +14,7 @@ pub fn found_on(board: Board) -> Int {
   board.shares.count(entry => entry is some(share) and not board.puzzle.words.has(share.word))
 }
 
-fn found_in(plan: [Share], whole: Puzzle) -> Int {
+pub fn found_in(plan: [Share], whole: Puzzle) -> Int {
   plan.count(share => not whole.words.has(share.word))
 }
 

@@ -1,5 +1,6 @@
-// The note that a hint is written on.
+// The notes that a hint and a clue are written on.
 import ../game { game }
+import ../rules/clues { Clue }
 import ../rules/hints { Hint }
 import ./wording { ends_text }
 
@@ -16,6 +17,17 @@ pub view HintNote(play: game, hint: Hint) {
         "You can’t {@aim} from here with the words you have. "
         "Take back {@farmers[farmer].name}’s word."
       }
+    }
+  </p>
+}
+
+pub view ClueNote(clue: Clue) {
+  <p class="clue" id="clue">
+    match clue {
+      :look_from(
+        hour, letters,
+      ) => "Look for a word of {letters} letters that starts at hour {hour}."
+      :none_missing => "You have all the words you need for the gleaner’s harvest."
     }
   </p>
 }

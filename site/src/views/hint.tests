@@ -1,5 +1,5 @@
 import test_tabs { BrowserTab, css, open_tab }
-import ../player { chosen_farmer, find, give, is_on_screen, offers }
+import ../player { chosen_farmer, find, give, is_on_screen, offers, targets }
 
 with test_tabs
 
@@ -100,4 +100,55 @@ test "each kind of hint is on the screen, in each layout, however it's asked for
     expect is_on_screen(tab, css(".hint"), height)
     if kind == "Try" { give(tab, "TENDER", "20 to 14") }
   }
+}
+
+fn clues(tab: BrowserTab) -> List<Text> { tab.texts(css(".clue")) }
+
+test "a clue gives an hour and a length, and never the word" {
+  tab = open_tab("/?day=3")
+  expect clues(tab) == []
+  tab.click("Clue")
+  expect clues(tab) == ["Look for a word of 4 letters that starts at hour 10."]
+  expect not tab.screen().upper_ascii().contains("GAIN")
+
+  find(tab, "gain")
+  expect tab.screen().contains("GAIN")
+  tab.click("Clue")
+  expect clues(tab) == ["You have all the words you need for the gleaner’s harvest."]
+
+  give(tab, "VALLEY", "0 to 6")
+  give(tab, "GAIN", "10 to 17")
+  give(tab, "ECHO", "18 to 22")
+  expect targets(tab) == ["14 letters of 16", "1 found word of 1"]
+  expect tab.texts(css(".harvest h2")) == ["Every plot watered", "The gleaner’s harvest"]
+}
+
+test "a clue stays the same until a word is found, and the next has to be asked for" {
+  tab = open_tab("/?day=1")
+  tab.click("Clue")
+  first = clues(tab)
+  expect first == ["Look for a word of 3 letters that starts at hour 17."]
+  give(tab, "WATERMELON", "6 to 2")
+  find(tab, "star")
+  expect clues(tab) == first
+  tab.reload()
+  tab.click("Clue")
+  expect clues(tab) == first
+
+  find(tab, "bed")
+  expect clues(tab) == []
+  tab.click("Clue")
+  expect clues(tab) == ["Look for a word of 3 letters that starts at hour 8."]
+}
+
+test "a day without the gleaner's harvest has no Clue" {
+  tab = open_tab("/?date=2027-03-14")
+  expect tab.texts(css(".toolbar button")) == ["Undo", "Redo", "Clear", "Hint"]
+}
+
+test "a clue can be read on a phone, along with the dial" {
+  tab = open_tab("/?day=12")
+  tab.resize(390, 664)
+  tab.click("Clue")
+  expect is_on_screen(tab, css(".clue"), 664) and is_on_screen(tab, css(".dial"), 664)
 }

@@ -5,5 +5,5 @@ button:disabled { opacity: 1; color: color-mix(in srgb, var(--foreground) 40%, v
 
 @media (max-width: 699px) {
   .toolbar { gap: 4px; margin-top: 0 }
-  button { padding-inline: 8px }
+  button { gap: 4px; padding-inline: 6px }
 }

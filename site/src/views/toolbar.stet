@@ -27,6 +27,11 @@ fn show_hint(play: game) {
   Window.scroll_into_view("hint")
 }
 
+fn show_clue(play: game) {
+  play.ask_for_clue()
+  Window.scroll_into_view("clue")
+}
+
 pub view Toolbar(play: game) {
   <div class="toolbar">
     <button disabled={not play.can_undo} on.click={play.undo()}>
@@ -41,5 +46,8 @@ pub view Toolbar(play: game) {
     <button disabled={play.medal == :finest} on.click={show_hint(play)}>
       <Icon name={icons.lightbulb}/>"Hint"
     </button>
+    if play.gleaners_target > 0 {
+      <button on.click={show_clue(play)}><Icon name={icons.sprout}/>"Clue"</button>
+    }
   </div>
 }
