@@ -20,6 +20,13 @@ test "the rules can be read in the middle of a move" {
   expect tab.count(css("dialog")) == 0 and offers(tab).size == 2
 }
 
+test "the rules explain gleaning, and all three medals" {
+  tab = open_tab("/")
+  tab.click("How to play")
+  expect tab.is_visible("Gleaning") and tab.has_text(css("dialog li"), "Clue gives the first hour")
+  expect tab.count(css(".prize .medal")) == 3 and tab.has_text(css(".prize"), "the basket alone")
+}
+
 test "the fullest day fits a phone, a tablet and a laptop" {
   tab = open_tab("/?day=10")
   give(tab, "TENDER", "20 to 14")

@@ -3,7 +3,7 @@
 .harvest p { margin: 0 0 4px; text-wrap: balance }
 .harvest .medal { font-size: 2rem }
 
-.medal { display: grid; place-items: center; width: 1.7em; height: 1.7em; border-radius: 50% }
+.medal { display: grid; flex: none; place-items: center; width: 1.7em; height: 1.7em; border-radius: 50% }
 .medal.watered { background: var(--water); color: white }
 .medal.finest { background: radial-gradient(circle at 35% 30%, #ffe28f, #e5a41c); color: #5c3b00 }
 .medal.gleaner { background: #447c2f; color: white }

@@ -1,6 +1,6 @@
 // The rules of the game, for the player.
 import widgets/shortcuts
-import ./harvest { MedalMark }
+import ./harvest { GleanersMark, MedalMark }
 import ./leaflet { Leaflet }
 import ./toolbar { commands }
 
@@ -27,9 +27,25 @@ pub view Help(on.close) {
         "Some crops need part of their water at night. That’s the dark half of the dial, from hour 18 through hour 5."
       </li>
     </ul>
+    <h3>"Gleaning"</h3>
+    <ul>
+      <li>
+        "The dial holds more words than the basket. Touch its letters, or type in the field, and press Try. A word is found if it’s in the village’s list and fits the dial."
+      </li>
+      <li>
+        "Found words are kept for that day, and are played like the basket’s. One is useful if it can suit one of the day’s crops."
+      </li>
+      <li>
+        "Hint uses only the words you have. Clue gives the first hour and the length of a word that you still need for the gleaner’s harvest."
+      </li>
+    </ul>
     <h3>"Medals"</h3>
     <p class="prize"><MedalMark medal={:watered}/>"Make every plot thrive."</p>
-    <p class="prize"><MedalMark medal={:finest}/>"Do it with as many letters as the day allows."</p>
+    <p class="prize"><MedalMark medal={:finest}/>"Do it with at least as many letters as the basket alone allows."</p>
+    <p class="prize">
+      <GleanersMark/>
+      "Do it with as many found words as could ever be used, for the gleaner’s harvest. A few days have none."
+    </p>
     <div class="wide-only">
       <h3>"Keys"</h3>
       <shortcuts.Sheet commands={commands}/>
