@@ -285,6 +285,7 @@ pub helper game(day: Day, puzzle: Puzzle) {
 
     @saved.set(shares)
     put_hint_away()
+    if @clue == :none_missing { @asked_clue = none }
     if @medal is some(medal) { progress.award(day, medal) }
     if @is_gleaners_harvest { progress.award_gleaners_harvest(day) }
     true

@@ -1,4 +1,6 @@
+import json
 import test_tabs { css, open_blank_tab, open_tab }
+import ./generator/lexicon { lexicon }
 import ./player { find, found_words, give, reply, shares }
 
 with test_tabs
@@ -90,4 +92,23 @@ test "another tab's find puts a hint away, and leaves Undo alone" {
   expect tab.count(css(".hint")) == 1
   find(other, "sing")
   expect tab.count(css(".hint")) == 0 and found_words(tab) == ["SING"] and tab.is_enabled("Undo")
+}
+
+// From 2027 to 2056, no date has more words to find than the first of these, or more ways to win
+// than the second.
+test "a day can be played with every word found" {
+  set_time_limit(120s)
+  (date, count) = each(("2041-01-17", 396), ("2045-10-15", 159))
+  tab = open_blank_tab()
+  tab.store(:local, "found/{date}", json.encode(lexicon))
+  tab.visit("/?date={date}")
+  expect found_words(tab).size == count and found_words(tab) == found_words(tab).sorted()
+  tab.click("Clue")
+  expect tab.has_text(css(".clue"), "You have all the words you need")
+  for _ in shares(tab) {
+    tab.click("Hint")
+    tab.click(css(".offer.suits:not(.suits ~ .suits)"))
+  }
+
+  expect tab.count(css(".harvest")) == 1
 }

@@ -1,6 +1,7 @@
 .harvest { display: grid; justify-items: center; gap: 8px; text-align: center; border-color: var(--stone-edge) }
 .harvest h2 { margin: 0; font-size: 1.35rem }
 .harvest p { margin: 0 0 4px; text-wrap: balance }
+.marks { display: flex; gap: 8px }
 .harvest .medal { font-size: 2rem }
 
 .medal { display: grid; flex: none; place-items: center; width: 1.7em; height: 1.7em; border-radius: 50% }

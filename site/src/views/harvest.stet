@@ -11,7 +11,10 @@ pub view Harvest(play: game, day: Day, medal: Medal) {
   live dates = calendar()
 
   <section class="panel harvest">
-    <MedalMark medal={medal}/>
+    <div class="marks">
+      <MedalMark medal={medal}/>
+      if play.is_gleaners_harvest { <GleanersMark/> }
+    </div>
     <h2>{medal.title}</h2>
     <p>
       "Your words have {play.board.letters()} letters. "
@@ -22,7 +25,6 @@ pub view Harvest(play: game, day: Day, medal: Medal) {
       }
     </p>
     if play.is_gleaners_harvest {
-      <GleanersMark/>
       <h2>{gleaners_title}</h2>
       <p>"You’ve used as many found words as any won board could."</p>
     }

@@ -117,6 +117,7 @@ test "a clue gives an hour and a length, and never the word" {
   expect clues(tab) == ["You have all the words you need for the gleaner’s harvest."]
 
   give(tab, "VALLEY", "0 to 6")
+  expect clues(tab) == []
   give(tab, "GAIN", "10 to 17")
   give(tab, "ECHO", "18 to 22")
   expect targets(tab) == ["14 letters of 16", "1 found word of 1"]
