@@ -1,7 +1,7 @@
 // The gleaner's harvest. `whole` is always the day's fully gleaned puzzle.
 import ./board { Board }
 import ./puzzle { Puzzle, Share }
-import ./solver { solutions }
+import ./solver { a_solution_wins, a_won_board_is_a_solution, follows, solutions }
 
 // How many of the board's shares are found words. A word in the basket is never one.
 pub fn found_on(board: Board) -> Int {
@@ -48,6 +48,53 @@ pub proof fn the_gleaners_target_is_right(whole: Puzzle, target: Int) {
 
   claim if target > 0 or any board: Board { wins_the_day(board, whole) } {
     any board: Board { wins_the_day(board, whole) and found_on(board) == target }
+  }
+
+  spec plans = solutions(whole)
+  prove every board: Board {
+    if wins_the_day(board, whole) { not plans.is_empty() and found_on(board) <= target }
+  } by {
+    if wins_the_day(board, whole) {
+      a_won_board_is_a_solution(board, whole)
+      counts_agree(board, whole)
+    }
+  }
+
+  prove every plan in plans {
+    any board: Board {
+      wins_the_day(board, whole) and found_on(board) == found_in(plan, whole)
+    }
+  } by {
+    a_solution_wins(whole, plan)
+    prove every board: Board {
+      if board.puzzle == whole and follows(board, plan) { found_on(board) == found_in(plan, whole) }
+    } by {
+      if board.puzzle == whole { counts_agree(board, whole) }
+    }
+  }
+}
+
+// A board has as many found words as the plan that it follows.
+proof fn counts_agree(board: Board, whole: Puzzle) {
+  require board.puzzle.words == whole.words
+  claim every plan: List<Share> {
+    if follows(board, plan) { found_on(board) == found_in(plan, whole) }
+  }
+
+  prove every plan: List<Share> {
+    if follows(board, plan) { found_on(board) == found_in(plan, whole) }
+  } by {
+    if follows(board, plan) { entries_count_alike(board.shares, plan, whole) }
+  }
+}
+
+proof fn entries_count_alike(entries: [Share?], plan: [Share], whole: Puzzle) {
+  require plan.size == entries.size and every i, entry in entries { entry == plan[i] }
+  claim entries.count(entry => entry is some(share) and not whole.words.has(share.word))
+    == found_in(plan, whole)
+
+  if plan.size > 0 {
+    entries_count_alike(entries[..plan.size - 1], plan[..plan.size - 1], whole)
   }
 }
 

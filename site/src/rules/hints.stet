@@ -98,7 +98,7 @@ pub proof fn a_dead_end_is_real(board: Board, won: Board) {
   require hint_for(board, solutions(board.puzzle)) is some(:take_back(_))
   claim any farmer, entry in board.shares { entry is not none and entry != won.shares[farmer] }
 
-  a_won_board_is_a_solution(won)
+  a_won_board_is_a_solution(won, board.puzzle)
 }
 
 // So is "You can't reach the finest harvest from here".
@@ -108,5 +108,5 @@ pub proof fn a_dead_end_for_the_finest_is_real(board: Board, finest: Board, best
   require hint_for(board, finest_of(solutions(board.puzzle), best)) is some(:take_back(_))
   claim any farmer, entry in board.shares { entry is not none and entry != finest.shares[farmer] }
 
-  a_won_board_is_a_solution(finest)
+  a_won_board_is_a_solution(finest, board.puzzle)
 }

@@ -2,7 +2,7 @@
 import json { Json }
 import ./board { Board }
 import ./puzzle { Puzzle }
-import ./solver { a_solution_wins, a_won_board_is_a_solution, a_won_board_stays_a_solution, most_letters, score_of, solutions }
+import ./solver { a_solution_wins, a_won_board_is_a_solution, most_letters, score_of, solutions }
 
 pub table Medal | title: Str {
   watered       | "Every plot watered"
@@ -39,7 +39,7 @@ pub proof fn no_way_has_more(board: Board, whole: Puzzle, rival: Board) {
   require rival.puzzle.grows_into(whole) and rival.is_solved()
   claim rival.score() <= board.score()
 
-  a_won_board_stays_a_solution(rival, whole)
+  a_won_board_is_a_solution(rival, whole)
 }
 
 // The score that the player is asked to reach can't be beaten, and can be reached.
@@ -49,7 +49,7 @@ pub proof fn the_best_score_is_right(puzzle: Puzzle, best: Int) {
     if wins(board, puzzle) { board.score() <= best }
   }
 
-  claim if any board: Board { wins(board, puzzle) } {
+  claim if best > 0 or any board: Board { wins(board, puzzle) } {
     any board: Board { wins(board, puzzle) and board.score() == best }
   }
 
@@ -57,7 +57,7 @@ pub proof fn the_best_score_is_right(puzzle: Puzzle, best: Int) {
   prove every board: Board {
     if wins(board, puzzle) { not plans.is_empty() and board.score() <= best }
   } by {
-    if wins(board, puzzle) { a_won_board_is_a_solution(board) }
+    if wins(board, puzzle) { a_won_board_is_a_solution(board, puzzle) }
   }
 
   prove every plan in plans {

@@ -9,11 +9,7 @@ pub data Farmer { name: Text, crop: Crop }
 // `words` is the day's basket, and `found` has the words that have been gleaned from the dial.
 pub data Puzzle { dial: Dial, farmers: List<Farmer>, words: List<Word>, found: List<Word> = [] }
 
-pub fn Puzzle.has_word(self, word: Word) -> Bool {
-  claim result == (@words.has(word) or @found.has(word))
-
-  @words.has(word) or @found.has(word)
-}
+pub fn Puzzle.has_word(self, word: Word) -> Bool { @words.has(word) or @found.has(word) }
 
 // Whether two puzzles differ only in what has been found.
 pub spec fn is_same_day(a: Puzzle, b: Puzzle) -> Bool {

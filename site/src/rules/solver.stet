@@ -2,7 +2,7 @@
 import ./board { Board, are_apart, is_on_offer }
 import ./crops { Crop }
 import ./puzzle { Puzzle, Share }
-import ./spelling { stretches_for }
+import ./spelling { Dial, Word, fits, stretches_for }
 
 // Whether `plan` gives the first `count` farmers shares that the board allows and their crops like.
 spec fn waters(puzzle: Puzzle, plan: [Share], count: Int) -> Bool {
@@ -39,8 +39,15 @@ pub fn solutions(puzzle: Puzzle) -> List<List<Share>> {
 fn all_offers(puzzle: Puzzle) -> List<Share> {
   claim every share: Share { result.has(share) == is_on_offer(puzzle, share) }
 
-  words = puzzle.words + puzzle.found
-  words.flat_map(word => stretches_for(puzzle.dial, word).map(stretch => Share { word, stretch }))
+  shares_of(puzzle.dial, puzzle.words) + shares_of(puzzle.dial, puzzle.found)
+}
+
+fn shares_of(dial: Dial, words: [Word]) -> List<Share> {
+  claim every share: Share {
+    result.has(share) == (words.has(share.word) and fits(dial, share.word, share.stretch))
+  }
+
+  words.flat_map(word => stretches_for(dial, word).map(stretch => Share { word, stretch }))
 }
 
 // Every way to add one of `shares` to one of `plans`.
@@ -74,7 +81,11 @@ pub fn letters_in(plan: [Share]) -> Int {
 // The highest score that any of these solutions has, or 0 if there are none.
 pub fn most_letters(plans: [List<Share>]) -> Int {
   claim every plan in plans { score_of(plan) <= result }
-  claim plans.is_empty() or any plan in plans { score_of(plan) == result }
+  claim if plans.is_empty() {
+    result == 0
+  } else {
+    any plan in plans { score_of(plan) == result }
+  }
 
   plans.map(plan => letters_in(plan)).max() else 0
 }
@@ -84,26 +95,18 @@ pub spec fn follows(board: Board, plan: [Share]) -> Bool {
   plan.size == board.shares.size and every farmer, entry in board.shares { entry == plan[farmer] }
 }
 
-// The solver and the board agree on what wins the day, and on the score.
-pub proof fn a_won_board_is_a_solution(board: Board) {
-  require board.is_solved()
-  claim any plan in solutions(board.puzzle) {
-    follows(board, plan) and score_of(plan) == board.score()
-  }
+// The solver and the board agree on what wins the day, and on the score. Finding more words takes
+// away no way of winning.
+pub proof fn a_won_board_is_a_solution(board: Board, puzzle: Puzzle) {
+  require board.is_solved() and board.puzzle.grows_into(puzzle)
+  claim any plan in solutions(puzzle) { follows(board, plan) and score_of(plan) == board.score() }
 
   spec plan = board.shares.filter_map(entry => entry)
   all_present(board.shares)
   prove follows(board, plan)
-  prove solutions(board.puzzle).has(plan)
+  prove waters(puzzle, plan, puzzle.farmers.size)
+  prove solutions(puzzle).has(plan)
   scores_agree(board.shares, plan)
-}
-
-// Finding more words takes away no way of winning.
-pub proof fn a_won_board_stays_a_solution(board: Board, later: Puzzle) {
-  require board.is_solved() and board.puzzle.grows_into(later)
-  claim any plan in solutions(later) { follows(board, plan) and score_of(plan) == board.score() }
-
-  a_won_board_is_a_solution(board)
 }
 
 pub proof fn a_solution_wins(puzzle: Puzzle, plan: List<Share>) {

@@ -41,7 +41,9 @@ pub view Help(on.close) {
     </ul>
     <h3>"Medals"</h3>
     <p class="prize"><MedalMark medal={:watered}/>"Make every plot thrive."</p>
-    <p class="prize"><MedalMark medal={:finest}/>"Do it with at least as many letters as the basket alone allows."</p>
+    <p class="prize">
+      <MedalMark medal={:finest}/>"Do it with at least as many letters as the basket alone allows."
+    </p>
     <p class="prize">
       <GleanersMark/>
       "Do it with as many found words as could ever be used, for the gleaner’s harvest. A few days have none."
