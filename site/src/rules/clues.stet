@@ -1,7 +1,9 @@
 // A pointer to a word that the gleaner's harvest needs. It has no room for the word itself.
+import ./board { Board }
 import ./clock { Hour }
-import ./gleaner { found_in }
+import ./gleaner { counts_agree, earns_gleaners_harvest, found_in }
 import ./puzzle { Puzzle, Share }
+import ./solver { a_won_board_is_a_solution, follows, solutions }
 
 pub type Clue = look_from(hour: Hour, letters: Int) | none_missing
 
@@ -44,4 +46,38 @@ fn earns(plan: [Share], puzzle: Puzzle, target: Int) -> Bool {
 
 fn unfound_count(plan: [Share], so_far: Puzzle) -> Int {
   plan.count(share => not so_far.has_word(share.word))
+}
+
+// A player who can earn the medal with the words that they have isn't sent to look for another.
+pub proof fn no_clue_is_needless(board: Board, whole: Puzzle, target: Int) {
+  require board.puzzle.grows_into(whole) and earns_gleaners_harvest(board, target)
+  claim clue_for(board.puzzle, solutions(whole), target) == :none_missing
+
+  a_won_board_is_a_solution(board, whole)
+  counts_agree(board, board.puzzle)
+}
+
+// And one who's told that they have all the words they need can earn it.
+pub proof fn none_missing_is_true(so_far: Puzzle, whole: Puzzle, target: Int) {
+  require so_far.grows_into(whole)
+  require clue_for(so_far, solutions(whole), target) == :none_missing
+  claim any board: Board {
+    board.puzzle == so_far and earns_gleaners_harvest(board, target)
+  }
+
+  prove every plan in solutions(whole) {
+    if earns(plan, so_far, target) and every share in plan { so_far.has_word(share.word) } {
+      any board: Board {
+        board.puzzle == so_far and earns_gleaners_harvest(board, target)
+      }
+    }
+  } by {
+    if earns(plan, so_far, target) and every share in plan { so_far.has_word(share.word) } {
+      spec board = Board.restored(so_far, plan.map(share => some(share)))
+      prove follows(board, plan)
+      prove board.is_solved()
+      counts_agree(board, so_far)
+      prove earns_gleaners_harvest(board, target)
+    }
+  }
 }

@@ -75,7 +75,7 @@ pub proof fn the_gleaners_target_is_right(whole: Puzzle, target: Int) {
 }
 
 // A board has as many found words as the plan that it follows.
-proof fn counts_agree(board: Board, whole: Puzzle) {
+pub proof fn counts_agree(board: Board, whole: Puzzle) {
   require board.puzzle.words == whole.words
   claim every plan: List<Share> {
     if follows(board, plan) { found_on(board) == found_in(plan, whole) }
