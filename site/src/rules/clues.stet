@@ -1,7 +1,7 @@
 // A pointer to a word that the gleaner's harvest needs. It has no room for the word itself.
 import ./board { Board }
 import ./clock { Hour }
-import ./gleaner { counts_agree, earns_gleaners_harvest, found_in }
+import ./gleaner { earns_gleaners_harvest, found_in }
 import ./puzzle { Puzzle, Share }
 import ./solver { a_won_board_is_a_solution, follows, solutions }
 
@@ -54,7 +54,6 @@ pub proof fn no_clue_is_needless(board: Board, whole: Puzzle, target: Int) {
   claim clue_for(board.puzzle, solutions(whole), target) == :none_missing
 
   a_won_board_is_a_solution(board, whole)
-  counts_agree(board, board.puzzle)
 }
 
 // And one who's told that they have all the words they need can earn it.
@@ -76,7 +75,6 @@ pub proof fn none_missing_is_true(so_far: Puzzle, whole: Puzzle, target: Int) {
       spec board = Board.restored(so_far, plan.map(share => some(share)))
       prove follows(board, plan)
       prove board.is_solved()
-      counts_agree(board, so_far)
       prove earns_gleaners_harvest(board, target)
     }
   }

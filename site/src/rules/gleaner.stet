@@ -54,10 +54,7 @@ pub proof fn the_gleaners_target_is_right(whole: Puzzle, target: Int) {
   prove every board: Board {
     if wins_the_day(board, whole) { not plans.is_empty() and found_on(board) <= target }
   } by {
-    if wins_the_day(board, whole) {
-      a_won_board_is_a_solution(board, whole)
-      counts_agree(board, whole)
-    }
+    if wins_the_day(board, whole) { a_won_board_is_a_solution(board, whole) }
   }
 
   prove every plan in plans {
@@ -66,35 +63,11 @@ pub proof fn the_gleaners_target_is_right(whole: Puzzle, target: Int) {
     }
   } by {
     a_solution_wins(whole, plan)
+
+    // A board has as many found words as the plan that it follows.
     prove every board: Board {
       if board.puzzle == whole and follows(board, plan) { found_on(board) == found_in(plan, whole) }
-    } by {
-      if board.puzzle == whole { counts_agree(board, whole) }
     }
-  }
-}
-
-// A board has as many found words as the plan that it follows.
-pub proof fn counts_agree(board: Board, whole: Puzzle) {
-  require board.puzzle.words == whole.words
-  claim every plan: List<Share> {
-    if follows(board, plan) { found_on(board) == found_in(plan, whole) }
-  }
-
-  prove every plan: List<Share> {
-    if follows(board, plan) { found_on(board) == found_in(plan, whole) }
-  } by {
-    if follows(board, plan) { entries_count_alike(board.shares, plan, whole) }
-  }
-}
-
-proof fn entries_count_alike(entries: [Share?], plan: [Share], whole: Puzzle) {
-  require plan.size == entries.size and every i, entry in entries { entry == plan[i] }
-  claim entries.count(entry => entry is some(share) and not whole.words.has(share.word))
-    == found_in(plan, whole)
-
-  if plan.size > 0 {
-    entries_count_alike(entries[..plan.size - 1], plan[..plan.size - 1], whole)
   }
 }
 

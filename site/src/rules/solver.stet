@@ -103,10 +103,10 @@ pub proof fn a_won_board_is_a_solution(board: Board, puzzle: Puzzle) {
 
   spec plan = board.shares.filter_map(entry => entry)
   all_present(board.shares)
+
+  // The board's own shares are the plan.
   prove follows(board, plan)
-  prove waters(puzzle, plan, puzzle.farmers.size)
   prove solutions(puzzle).has(plan)
-  scores_agree(board.shares, plan)
 }
 
 pub proof fn a_solution_wins(puzzle: Puzzle, plan: List<Share>) {
