@@ -29,7 +29,9 @@ pub view Speller(play: game) {
       aria-label="Rub out the last letter"
       on.click={
         play.rub_out()
-        go_on_typing(event)
+
+        // Someone who pressed it by key may press again, and in the field Enter would try the word.
+        if event.click_count > 0 { go_on_typing(event) }
       }
     >
       <Icon name={icons.delete}/>

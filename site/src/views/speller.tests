@@ -95,6 +95,16 @@ test "rubbing out takes one whole letter, if there is one" {
   expect tab.value("Your word") == after
 }
 
+test "Enter can be pressed twice on the button that rubs out" {
+  tab = open_tab("/")
+  tab.type("Your word", "sing")
+  tab.press_in("Rub out the last letter", "enter")
+  tab.press("enter")
+  expect tab.value("Your word") == "si" and reply(tab) == ""
+  tab.click("Rub out the last letter")
+  expect tab.value("Your word") == "s" and tab.is_focused("Your word")
+}
+
 test "a word that's begun with a finger can be finished with keys, and H is then a letter" {
   tab = open_blank_tab()
   tab.add_touch_screen()
