@@ -5,9 +5,11 @@ hours on the dial carries a letter. You give every farmer a word, and it claims 
 its first letter to its last. Each crop needs its own amount, and some want it at night.
 
 Pick a farmer, pick a word, and then pick one of the stretches that it offers, from the list or on
-the dial. Make every plot thrive to win the day. Do it with the most letters possible for the finest
-harvest. The almanac has a season of twelve days, and a generated puzzle for every date. There are
-hints and Undo, and your shares and medals are kept in the browser.
+the dial. Make every plot thrive to win the day. Do it with as many letters as the basket allows for
+the finest harvest. You can also spell words that you spot on the dial, and win with the most of
+those for the gleaner's harvest. The almanac has a season of twelve days, and a generated puzzle for
+every date. There are hints, clues and Undo, and your shares, found words and medals are kept in the
+browser.
 
     stet run --watch    # serves it at http://127.0.0.1:8080
     stet prove          # proves the rules
@@ -18,12 +20,9 @@ It's written in Stet, whose pages are experimental. It has only been tried in Ch
 
 ## Questions for the owner
 
-- **Should later dates get a stricter generator?** On about 4% of dates a word fits more than the
-  four ways that it aims for, and on about 1% the basket has under nine words. A date's puzzle never
-  changes, so a new generator could only begin on a date that nobody has played yet.
-- **Should shares and medals outlast a crash?** A browser that's killed can lose its last minute of
-  saves. Stet's `:unsent` storage would keep them, but the saves that players have would need moving.
-- **Should Clear ask first?** Undo brings the shares back, but not after a reload or a change of day.
+- **Should typing anywhere begin a word?** For now a word is typed in its field, or carried on after
+  a touch on the dial, so that H can still be the key for Hint. Typing anywhere would need another
+  key.
 
 ## The rules
 
@@ -50,10 +49,11 @@ Where the brief is silent:
 - Each day has its own shares and medal, and playing it again never loses the medal. A day that
   opens already won gets its medal, if that wasn't saved.
 - A saved share or medal that can't be read is left out, and the others are kept.
-- If the browser won't save, the page says so, and a day's shares last only until you leave it.
+- If the browser won't save, the page says so, and a day's shares and found words last only until
+  you leave it. A browser that's killed can lose its last minute of saves.
 - Tabs follow each other's moves. One that slept through some catches up at its next move, which
   then has to be made again. Browsers have no lock on this storage, so if two tabs save within a few
-  milliseconds, the later one's shares stand.
+  milliseconds, the later one's shares or words stand.
 
 Gleaning:
 
@@ -68,23 +68,30 @@ Gleaning:
 - A word outside the basket is useful if one of its stretches suits one of the day's crops.
 - The finest harvest goes to any won board with at least the most letters that the basket alone
   allows. The page says that no way has more only if that's true with every built-in word.
-- The gleaner's harvest goes to a won board that has as many found words as any won board could, were
-  every built-in word found. It's kept beside the day's other medal, and is never lost. A day on
-  which no won board can use a found word has no such medal and no Clue, and says so.
+- The gleaner's harvest goes to a won board that has as many found words as any won board could,
+  were every built-in word found. It's kept beside the day's other medal, and is never lost. A day
+  on which no won board can use a found word has no such medal and no Clue, and says so.
 - Hints use only the basket and the words found so far. Finding a word puts a hint away.
-- A clue gives the first hour and the length of an unfound word, from a board that earns the gleaner's
-  harvest with the fewest words unfound. It stays the same until another word is found. The next one
-  has to be asked for.
-- A saved word that can't be found on its day is left out. So is a saved share whose word hasn't been
-  found, and finding the word doesn't bring that share back.
+- A clue gives the first hour and the length of an unfound word, from a board that earns the
+  gleaner's harvest with the fewest words unfound. It stays the same until another word is found.
+  The next one has to be asked for. A clue that none is missing goes at the next move.
+- On a 390 by 664 phone, the whole dial, the word so far and the reply are in sight together. The
+  dial and the farmers' pictures are smaller on a short phone, and spelling scrolls to them if need
+  be.
+- A saved word that can't be found on its day is left out. So is a saved share whose word hasn't
+  been found, and finding the word doesn't bring that share back.
 
 ## What's proved
 
 These hold for every dial, word and puzzle. The claims are in site/src, most of them in rules/.
 
-- **No hour and no word belongs to two farmers,** and every share is a word from the basket that's
-  spelled clockwise from the share's first hour to its last. That's true of every board, including
-  one that's read from a save (board.stet).
+- **No hour and no word belongs to two farmers,** and every share is a basket word or a found word
+  that's spelled clockwise from the share's first hour to its last. That's true of every board,
+  including one that's read from a save (board.stet).
+- **A word that's tried has the first outcome that applies.** The words that can be found are just
+  the built-in ones that fit the dial and aren't in the basket. The found words are just the saved
+  ones among those, in alphabetical order. A word counts as useful exactly when one of its stretches
+  suits a crop (gleaning.stet).
 - **A share is refused exactly when it would break one of those rules, and the reason is true.** A
   farmer who is named really holds the word, or one of the hours. Giving a share or taking it back
   leaves everybody else's as it was (board.stet).
@@ -100,18 +107,27 @@ These hold for every dial, word and puzzle. The claims are in site/src, most of 
   (crops.stet, board.stet).
 - **The solver finds all of a puzzle's solutions, and nothing else.** They're just the boards that
   win the day, and have the same scores (solver.stet).
-- **A won day is the finest harvest exactly when no way of watering everyone has more letters.** If
-  the day can be won at all, the score that it asks for can be reached (medals.stet).
+- **A won day is the finest harvest exactly when no way of watering everyone from the basket has
+  more letters.** If the basket can win the day at all, the score that it asks for can be reached. A
+  board that equals the best score with every word found can't be beaten, whatever is found
+  (medals.stet).
+- **The gleaner's target can be reached, and no won board beats it.** Its medal goes to exactly the
+  won boards that meet it, if it's above zero (gleaner.stet).
+- **A clue is of an unfound word,** in a solution that meets the gleaner's target with the fewest of
+  those. It says that none is missing exactly when the player's words can earn the medal
+  (clues.stet).
 - **There's always a hint,** unless the board already has a solution that's aimed for, or there is
   none. It tells you to take a word back only if you can't get there with all your shares, and names
   one that has to go on a way that takes back the fewest. A share that it suggests is for a farmer
-  who has none, can be given, and is part of a solution that keeps all of yours (hints.stet).
+  who has none, can be given, has a basket word or a found word, and is part of a solution that
+  keeps all of yours. Any solution that reaches the finest harvest's target is aimed for
+  (hints.stet).
 - **A generated basket is in alphabetical order,** so it doesn't show which words were planted
   (generator.stet).
 
 The proofs stop at these functions' answers. They don't cover game.stet, which passes them the day's
-puzzle, solutions and best score, or the views, which draw what they return. They also don't say that
-a call ends, or that it doesn't panic. Indexes, sums and `require` lines that aren't proved are
+puzzle, words, solutions and targets, or the views, which draw what they return. They also don't say
+that a call ends, or that it doesn't panic. Indexes, sums and `require` lines that aren't proved are
 checked at run time.
 
 ## What's only tested
@@ -126,10 +142,13 @@ checked at run time.
   solution, and the tests solve every date of 2027 and a sample of other seeds.
 - That today is the player's own date, and turns over at their midnight.
 - That following the hints finishes a day, and that the shortest stretch is listed first.
-- Writing shares and medals to the browser and reading them back, including those that an earlier
-  version saved, and saves that are partly damaged.
+- Spelling by touch and by keys, that it sets off no shortcut, and that trying changes no share.
+- When the page says that no way has more, and that a clue stays the same until a word is found.
+- Writing shares, found words and medals to the browser and reading them back, including those that
+  an earlier version saved, and saves that are partly damaged. That no medal is ever lost.
 - Undo, and two tabs at once, even if one has missed the other's moves.
-- The layout on narrow screens, and that the hint and the dial are in sight when they're needed.
+- The layout on narrow screens, and that the hint, the clue, the dial and the word so far are in
+  sight when they're needed. No test brings up a phone's own keyboard.
 
 ## The code
 
@@ -138,13 +157,14 @@ checked at run time.
 | rules/ | The rules, the solver and the season, with no vars or views |
 | generator/ | Makes a puzzle from a seed, out of the words in words.txt |
 | days.stet, today.stet | The days that can be played, their addresses, and which one is today |
-| game.stet, progress.stet | The state of a day's game, and the medals |
+| game.stet, progress.stet, saves.stet | The state of a day's game, the medals, and reading saved lists |
 | app.stet, views/ | The page, with a style sheet beside each view |
 
 A date's puzzle depends on the generator and on words.txt, so changing either changes them all,
-and players lose the shares that they've saved. days.tests fails if that happens.
+and players lose the shares and words that they've saved. days.tests fails if that happens.
 
 The page uses Stet's look, icons, dialog, shortcuts and extra/undo. It leaves three parts that might
-have fitted. The words are buttons and not a combobox, since there are fewer than twenty and they
-have to be seen together. A hint is a note and not a toast, since it has to stay until the next move.
-The farmers aren't tabs, since they all share one dial and each card has a second button.
+have fitted. The words are buttons and not a combobox, since they have to be seen together, and
+suggestions in the spelling field would give words away. A hint, a clue and a reply are notes and
+not toasts, since they have to stay while the player thinks. The farmers aren't tabs, since they all
+share one dial and each card has a second button.
