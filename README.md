@@ -7,8 +7,9 @@ its first letter to its last. Each crop needs its own amount, and some want it a
 Pick a farmer, pick a word, and then pick one of the stretches that it offers, from the list or on
 the dial. Make every plot thrive to win the day. Do it with as many letters as the basket allows for
 the finest harvest. You can also spell words that you spot on the dial, and win with the most of
-those for the gleaner's harvest. The almanac has a season of twelve days, and a generated puzzle for
-every date. There are hints, clues and Undo, and your shares, found words and medals are kept in the
+those for the gleaner's harvest. Give hands a word that you've touched out on the dial straight to a
+farmer, with those hours. The almanac has a season of twelve days, and a generated puzzle for every
+date. There are hints, clues and Undo, and your shares, found words and medals are kept in the
 browser.
 
     stet run --watch    # serves it at http://127.0.0.1:8080
@@ -17,12 +18,6 @@ browser.
     stet release        # writes the site to site/dist
 
 It's written in Stet, whose pages are experimental. It has only been tried in Chromium.
-
-## Questions for the owner
-
-- **Should typing anywhere begin a word?** For now a word is typed in its field, or carried on after
-  a touch on the dial, so that H can still be the key for Hint. Typing anywhere would need another
-  key.
 
 ## The rules
 
@@ -48,6 +43,8 @@ Where the brief is silent:
 - A date's puzzle is the same for everyone, and never changes. "Today" is the player's own date.
 - Each day has its own shares and medal, and playing it again never loses the medal. A day that
   opens already won gets its medal, if that wasn't saved.
+- A move that leaves the day won scrolls to its medals and the link to the next day. That includes
+  Undo and Redo, but not another tab's move, or opening a day that's already won.
 - A saved share or medal that can't be read is left out, and the others are kept.
 - If the browser won't save, the page says so, and a day's shares and found words last only until
   you leave it. A browser that's killed can lose its last minute of saves.
@@ -57,12 +54,13 @@ Where the brief is silent:
 
 Gleaning:
 
-- You spell a word by touching the dial's letters or typing in the field, in either case. Spaces at
-  its ends are ignored, and trying nothing does nothing. Trying never changes a share.
+- You spell a word by touching the dial's letters or typing, in either case. Spaces at its ends are
+  ignored, and trying nothing does nothing. Try and Enter never change a share.
 - A word that's in the basket or already found is picked up. Any other is refused if it isn't built
   in, or else if it has no stretch. Otherwise it's found and picked up, even if it suits no crop.
 - Each try empties the field, and its reply stays until the next one.
-- Once a word is begun, or the field has the focus, H is a letter. At other times it's still Hint.
+- A letter that's typed anywhere goes to the word, unless a dialog is open, and is never a shortcut.
+  Hint's key is `?`, outside the field.
 - Found words are listed alphabetically, apart from the basket, and are played by the same rules.
   Each day keeps its own through Clear, Undo and reloads, and those of different tabs are all kept.
 - A word outside the basket is useful if one of its stretches suits one of the day's crops.
@@ -75,11 +73,28 @@ Gleaning:
 - A clue gives the first hour and the length of an unfound word, from a board that earns the
   gleaner's harvest with the fewest words unfound. It stays the same until another word is found.
   The next one has to be asked for. A clue that none is missing goes at the next move.
-- On a 390 by 664 phone, the whole dial, the word so far and the reply are in sight together. The
-  dial and the farmers' pictures are smaller on a short phone, and spelling scrolls to them if need
-  be.
+- On a 390 by 664 phone, the whole dial, the word so far, Give and the reply are in sight together,
+  until the day is won. The dial and the farmers' pictures are smaller on a short phone, and
+  spelling scrolls to them if need be.
 - A saved word that can't be found on its day is left out. So is a saved share whose word hasn't
   been found, and finding the word doesn't bring that share back.
+
+Giving the hours that were touched:
+
+- A touched hour is marked until its letter is rubbed out or the field empties. Editing in the field
+  keeps the hours of the letters that it leaves alone. A letter that's typed or pasted has no hour,
+  even if it replaces the same letter.
+- Give is disabled unless there's a word so far, and each of its letters was touched. Spaces aren't
+  letters.
+- Give tries the word as Try does, and a word that Try refuses gets the same reply. Otherwise the
+  chosen farmer gets it, from the first hour touched to the last, in place of any share they had,
+  even if that floods or parches the plot. The hours touched in between don't matter.
+- It's an ordinary move, and changes nobody else's share. One Undo reverses it, and the word stays
+  found.
+- If the word doesn't fit those hours, or another farmer has the word or one of the hours, no share
+  changes and the reply says why. The word is still found, and the same farmer stays chosen. Its
+  stretches are offered, unless another farmer holds it.
+- A reply that says who has a share, or who is in the way, shows only while that's true.
 
 ## What's proved
 
