@@ -12,7 +12,7 @@ import ./views/farmers { Farmers }
 import ./views/harvest { Harvest }
 import ./views/help { Help }
 import ./views/hint { ClueNote, HintNote }
-import ./views/speller { Speller, continue_word }
+import ./views/speller { Speller, type_letter }
 import ./views/targets { Targets }
 import ./views/toolbar { Toolbar, carry_out, commands }
 import ./views/valley { Valley }
@@ -53,7 +53,7 @@ view DayScreen(day: Day) {
   <div
     class="page"
     on.keydown={
-      if continue_word(@play, event) { return }
+      if type_letter(@play, event) { return }
       if @listener.press(event, commands) is some(order) { carry_out(@play, order) }
     }
   >

@@ -177,7 +177,7 @@ test "whatever the mouse and the keys do, a preview is of a drawn ribbon that's 
       :pick_word => tab.press_in(word, "enter")
       :focus_offer => if tab.count(offer) == 1 { tab.focus(offer) }
       :pick_farmer => tab.press_in(["Amina", "Bashir"][rng.below(2)], "enter")
-      :hint => tab.press("h")
+      :hint => tab.press("?")
     }
 
     // Nothing has been given, so any hours that are colored in are a preview.

@@ -30,7 +30,7 @@ pub view Help(on.close) {
     <h3>"Gleaning"</h3>
     <ul>
       <li>
-        "The dial holds more words than the basket. Touch its letters, or type in the field, and press Try. A word is found if it’s in the village’s list and fits the dial."
+        "The dial holds more words than the basket. Touch its letters, or just start typing, and press Try. A word is found if it’s in the village’s list and fits the dial."
       </li>
       <li>
         "Found words are kept for that day, and are played like the basket’s. One is useful if it can suit one of the day’s crops."
@@ -38,6 +38,7 @@ pub view Help(on.close) {
       <li>
         "Hint uses only the words you have. Clue gives the first hour and the length of a word that you still need for the gleaner’s harvest."
       </li>
+      <li>"Typing a letter anywhere begins a word. For a hint, press ? outside the field."</li>
     </ul>
     <h3>"Medals"</h3>
     <p class="prize"><MedalMark medal={:watered}/>"Make every plot thrive."</p>

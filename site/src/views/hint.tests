@@ -20,7 +20,7 @@ test "a hint picks out a farmer and a word, and goes at the next move" {
 test "a hint says when the player is at a dead end" {
   tab = open_tab("/")
   give(tab, "WATERMELON", "6 to 2")
-  tab.press("h")
+  tab.press("?")
   expect hints(tab)
     == ["You can’t water everyone from here with the words you have. Take back Amina’s word."]
 }
@@ -40,7 +40,7 @@ test "once a day is watered, the hints lead to the finest harvest, and then stop
   }
 
   expect tab.is_visible("The finest harvest") and tab.is_disabled("Hint")
-  tab.press("h")
+  tab.press("?")
   expect hints(tab) == []
 }
 
@@ -59,7 +59,7 @@ test "a hint that's asked for by key is drawn, though the pointer rests on anoth
   tab = open_tab("/")
   give(tab, "RING", "11 to 16")
   tab.hover("MOON")
-  tab.press("h")
+  tab.press("?")
   expect hints(tab) == ["Try HAT for Bashir, from 7 to 9."]
   expect tab.texts(css(".ribbon.suits text")).join("") == "HAT"
 }
@@ -79,6 +79,30 @@ test "hints use the words found so far, and no others" {
   expect hints(tab) == ["Try LEA for Dalia, from 0 to 6."]
 }
 
+test "a hint for the finest harvest doesn't give away a word that's unfound" {
+  tab = open_tab("/?day=12")
+  give(tab, "GLAD", "15 to 19")
+  give(tab, "FOX", "11 to 13")
+  give(tab, "MAT", "6 to 9")
+  give(tab, "THREE", "20 to 1")
+  give(tab, "LAP", "2 to 5")
+  expect tab.is_visible("Every plot watered") and targets(tab)[0] == "18 letters of 19"
+  tab.click("Take back Omar’s word")
+  tab.press("?")
+  expect hints(tab) == [
+    "You can’t reach the finest harvest from here with the words you have. Take back Amina’s word.",
+  ]
+  expect not mentions_malt(tab)
+
+  find(tab, "malt")
+  expect mentions_malt(tab)
+}
+
+// The dial's label lists its letters, and those of hours 6 to 9 happen to be M, A, L and T.
+fn mentions_malt(tab: BrowserTab) -> Bool {
+  tab.screen().replace("OELADPMALTEFOXLGLADDTHRE", "").upper_ascii().contains("MALT")
+}
+
 test "a hint can be read on a phone without looking for it" {
   tab = open_tab("/?day=12")
   tab.resize(390, 664)
@@ -96,7 +120,7 @@ test "each kind of hint is on the screen, in each layout, however it's asked for
     expect tab.has_text(css(".hint"), kind) and is_on_screen(tab, css(".hint"), height)
 
     // The same hint is asked for again, from the top of the page.
-    tab.press_in("How to play", "h")
+    tab.press_in("How to play", "?")
     expect is_on_screen(tab, css(".hint"), height)
     if kind == "Try" { give(tab, "TENDER", "20 to 14") }
   }

@@ -48,13 +48,10 @@ pub fn touch_letter(play: game, letter: Char, click: PointerEvent) {
   go_on_typing(click)
 }
 
-// Once a word is begun, a letter key adds to it wherever the focus is, and so isn't a shortcut.
-// This returns false for any other key.
-pub fn continue_word(play: game, key: KeyEvent) -> Bool {
-  if play.spelling.is_blank() or key.in_text_field or key.ctrl or key.meta or key.alt {
-    return false
-  }
-
+// A letter key begins a word or adds to it wherever the focus is, and so isn't a shortcut. This
+// returns false for any other key. A dialog keeps its keys to itself, so they never come here.
+pub fn type_letter(play: game, key: KeyEvent) -> Bool {
+  if key.in_text_field or key.ctrl or key.meta or key.alt { return false }
   if key.key.upper_ascii().bytes is not ['A'..='Z'] { return false }
 
   key.prevent_default()
@@ -74,7 +71,7 @@ fn bring_into_sight() {
   Window.scroll_into_view("speller")
 }
 
-// In the field, the next key is a letter and not a shortcut. But after a touch, the focus would
+// In the field, Enter tries the word and Backspace rubs out. But after a touch, the focus would
 // bring up a phone's keyboard over the dial.
 fn go_on_typing(click: PointerEvent) {
   if not click.touch and not click.pen { Window.focus("spelling") }

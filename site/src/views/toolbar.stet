@@ -6,7 +6,7 @@ import ../game { game }
 pub type Order = hint | undo | redo | put_down
 
 pub const commands = [
-  Command { id: Order.hint, label: "Hint", keys: "h" },
+  Command { id: Order.hint, label: "Hint", keys: "?" },
   Command { id: Order.undo, label: "Undo", keys: "mod+z" },
   Command { id: Order.redo, label: "Redo", keys: "mod+shift+z" },
   Command { id: Order.put_down, label: "Put the word down", keys: "escape" },
