@@ -7,6 +7,7 @@ import ./generator/lexicon { lexicon }
 import ./progress
 import ./rules/board { Board }
 import ./rules/clues { Clue, clue_for }
+import ./rules/draft { Letter, edited, rubbed_out, text_of }
 import ./rules/gleaner { earns_gleaners_harvest, most_found }
 import ./rules/gleaning { Outcome, fully_gleaned, gleaned_so_far, outcome_of, useful_count }
 import ./rules/hints { Hint, finest_of, hint_for }
@@ -166,16 +167,17 @@ pub helper game(day: Day, puzzle: Puzzle) {
   }
 
   // The word so far, and what came of the last one that was tried.
-  pub var spelling = ""
+  pub var draft = List<Letter>()
+  pub live spelling = text_of(@draft, puzzle.dial)
   pub var outcome: Outcome? = none
 
-  pub fn spell(letters: Text) { @spelling = letters }
+  pub fn add_letter(letter: Letter) { @draft.push(letter) }
 
-  pub fn rub_out() {
-    var letters = @spelling.trim_end().chars.list()
-    _ = letters.pop()
-    @spelling = letters.map(letter => "{letter}").join("")
+  pub fn edit_word(chars: [Char], from: Int, caret: Int) {
+    @draft = edited(@draft, puzzle.dial, chars, from, caret)
   }
+
+  pub fn rub_out() { @draft = rubbed_out(@draft) }
 
   pub fn try_word() {
     letters = @spelling.trim().upper_ascii()
@@ -190,7 +192,7 @@ pub helper game(day: Day, puzzle: Puzzle) {
     }
 
     @outcome = tried
-    @spelling = ""
+    @draft.clear()
   }
 
   fn add_found(word: Word) {

@@ -43,3 +43,12 @@ pub fn glean_for(tab: BrowserTab, farmer: Str, word: Str, ends: Str) {
   find(tab, word)
   tab.click(css(".offer .ends", text: ends))
 }
+
+pub fn hour(number: Int) -> Text { css(".tile .numeral", text: "{number}") }
+
+pub fn touch(tab: BrowserTab, hours: [Int]) {
+  for number in hours { tab.click(hour(number)) }
+}
+
+// The hours that are marked as touched, from midnight.
+pub fn marks(tab: BrowserTab) -> Text { tab.texts(css(".tile.touched .numeral")).join(" ") }

@@ -27,6 +27,8 @@ text { dominant-baseline: central }
 .tile.owned .letter { opacity: 0.6 }
 .tile.spelled circle { fill: var(--own); stroke: #fff8e7; stroke-width: 2 }
 .tile.spelled .letter { fill: white; opacity: 1 }
+.tile.touched circle { fill: #f4c242; stroke: #5c3b00; stroke-width: 3 }
+.tile.touched .letter { fill: #40301c; opacity: 1 }
 
 .stream { cursor: pointer }
 .stream path { fill: none }

@@ -33,20 +33,22 @@ pub view Dial(play: game) {
   </svg>
 }
 
-// An hour takes its owner's color, and its letter is ringed if the owner's word uses it.
+// An hour takes its owner's color, and its letter is ringed if the owner's word uses it. It's
+// marked in gold while it supplies a letter of the word so far.
 view Tile(play: game, hour: Hour) {
   live dial = play.board.puzzle.dial
   live owner = play.previewed_board.owner_of(hour)
   live share = if @owner is some(owner) { play.previewed_board.shares[owner] } else { none }
 
-  // Typing does the same as this click, for the keyboard.
+  // From the keyboard, a word is typed, and its hours are picked from the list of offers.
   <g
     class="tile color-{@owner else 0}"
     role="presentation"
     class.night={is_night(hour)}
     class.owned={@owner is not none}
     class.spelled={@share is some(share) and share.letter_hours(@dial).has(hour)}
-    on.click={touch_letter(play, Char(@dial[hour]), event)}
+    class.touched={play.draft.has(:touched(hour))}
+    on.click={touch_letter(play, hour, event)}
   >
     <path d={band(180.0, 256.0, F64(hour), F64(hour + 1))}/>
     <text class="numeral" transform={placed_at(243.0, middle_of(hour))}>"{hour}"</text>

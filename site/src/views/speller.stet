@@ -1,6 +1,8 @@
 // The field in which a word is spelled, and the reply to it.
 import icons { Icon }
 import ../game { game }
+import ../rules/clock { Hour }
+import ../rules/draft { Letter }
 import ../rules/gleaning { Outcome }
 
 pub view Speller(play: game) {
@@ -21,7 +23,7 @@ pub view Speller(play: game) {
       autocorrect="off"
       spellcheck="false"
       value={play.spelling}
-      on.input={spell(play, value)}
+      on.input={follow_field(play, value, event)}
     />
     <button
       type="button"
@@ -43,8 +45,8 @@ pub view Speller(play: game) {
   </form>
 }
 
-pub fn touch_letter(play: game, letter: Char, click: PointerEvent) {
-  spell(play, "{play.spelling}{letter}")
+pub fn touch_letter(play: game, hour: Hour, click: PointerEvent) {
+  spell(play, :touched(hour))
   go_on_typing(click)
 }
 
@@ -55,13 +57,23 @@ pub fn type_letter(play: game, key: KeyEvent) -> Bool {
   if key.key.upper_ascii().bytes is not ['A'..='Z'] { return false }
 
   key.prevent_default()
-  spell(play, play.spelling + key.key)
+  spell(play, :typed(Char(key.key[0])))
   Window.focus("spelling")
   true
 }
 
-fn spell(play: game, letters: Text) {
-  play.spell(letters)
+fn spell(play: game, letter: Letter) {
+  play.add_letter(letter)
+  bring_into_sight()
+}
+
+fn follow_field(play: game, text: Str, input: TextEvent) {
+  before_caret = text.first_bytes(input.selection?.1 else text.size)
+
+  // A phone's keyboard sends the whole word that it's composing, and not just what's new in it.
+  entered = if input.is_composing { "" } else { input.text }
+  before_edit = before_caret.strip_suffix(entered) else before_caret
+  play.edit_word(text.chars.list(), before_edit.char_count(), before_caret.char_count())
   bring_into_sight()
 }
 

@@ -1,6 +1,7 @@
 import test_tabs { BrowserTab, css, open_blank_tab, open_tab }
 import ../player {
-  chosen_farmer, find, found_words, give, is_on_screen, offered_ends, offers, pick, reply, shares,
+  chosen_farmer, find, found_words, give, hour, is_on_screen, marks, offered_ends, offers, pick,
+  reply, shares, touch,
 }
 
 with test_tabs
@@ -72,11 +73,9 @@ test "a found word is played by the same rules as the basket's" {
   expect offers(tab) == ["12 to 16 5 hours Runs into Amina’s hours"]
 }
 
-fn hour(number: Int) -> Text { css(".tile .numeral", text: "{number}") }
-
 test "a word can be spelled on the dial, and is offered every stretch, whichever was touched" {
   tab = open_tab("/?day=1")
-  for number in [13, 14, 16] { tab.click(hour(number)) }
+  touch(tab, [13, 14, 16])
   expect tab.value("Your word") == "FIG"
   tab.click("Rub out the last letter")
   expect tab.value("Your word") == "FI"
@@ -85,6 +84,40 @@ test "a word can be spelled on the dial, and is offered every stretch, whichever
   expect found_words(tab) == ["FIN"] and tab.value("Your word") == ""
   expect offered_ends(tab) == ["13 to 15", "4 to 15", "13 to 2", "4 to 2"]
   expect shares(tab) == ["No water yet", "No water yet"]
+}
+
+test "a touched hour is marked until its letter is rubbed out, or the field empties" {
+  tab = open_tab("/?day=1")
+  touch(tab, [18, 19, 19, 2])
+  expect tab.value("Your word") == "MOON" and marks(tab) == "2 18 19"
+  tab.press("s")
+  is_by_button = each(true, false)
+  for left in ["2 18 19", "18 19", "18 19", "18"] {
+    if is_by_button { tab.click("Rub out the last letter") } else { tab.press("backspace") }
+    expect marks(tab) == left
+  }
+
+  if each(true, false) { tab.click("Try") } else { tab.type("Your word", "") }
+  expect tab.value("Your word") == "" and marks(tab) == ""
+}
+
+test "an edit in the field leaves the other letters their hours" {
+  tab = open_tab("/?day=1")
+  touch(tab, [18, 19, 1, 2])
+  for key in ["left", "left", "backspace"] { tab.press(key) }
+  expect tab.value("Your word") == "MON" and marks(tab) == "1 2 18"
+  press_each(tab, "éO")
+  expect tab.value("Your word") == "MéOON" and marks(tab) == "1 2 18"
+  tab.press("delete")
+  expect tab.value("Your word") == "MéON" and marks(tab) == "2 18"
+}
+
+test "a letter that's typed or pasted over the same letter loses its hour" {
+  tab = open_tab("/?day=1")
+  touch(tab, [12, 14, 15, 16])
+  tab.press("shift+left")
+  if each(true, false) { tab.press("G") } else { tab.paste("Your word", "G") }
+  expect tab.value("Your word") == "SING" and marks(tab) == "12 14 15"
 }
 
 test "rubbing out takes one whole letter, if there is one" {

@@ -1,0 +1,44 @@
+// The word so far, and the hours that were touched to spell it.
+import ./clock { Hour }
+import ./spelling { Dial }
+
+// A letter that was touched is kept as its hour, so the field and the dial's marks can't disagree.
+pub type Letter = typed(Char) | touched(Hour)
+
+fn Letter.char_on(self, dial: Dial) -> Char {
+  match self {
+    :typed(char) => char
+    :touched(hour) => Char(dial[hour])
+  }
+}
+
+fn Letter.is_space(self) -> Bool { self is :typed(char) and char.is_space() }
+
+pub fn text_of(draft: [Letter], dial: Dial) -> Text {
+  draft.map(letter => "{letter.char_on(dial)}").join("")
+}
+
+// Takes off the last letter, and any spaces after it.
+pub fn rubbed_out(draft: [Letter]) -> List<Letter> {
+  draft[..(draft.find_last_where(letter => not letter.is_space()) else 0)].list()
+}
+
+// The draft after an edit in the field, which now holds `chars`. Those from `from` up to `caret`
+// were just entered. The letters at either end that the edit left alone keep their hours.
+pub fn edited(draft: [Letter], dial: Dial, chars: [Char], from: Int, caret: Int) -> List<Letter> {
+  require 0 <= from <= caret <= chars.size
+
+  var tail = 0
+  while tail < min(draft.size, chars.size - caret)
+      and draft[draft.size - 1 - tail].char_on(dial) == chars[chars.size - 1 - tail] {
+    tail += 1
+  }
+
+  var head = 0
+  while head < min(draft.size - tail, from) and draft[head].char_on(dial) == chars[head] {
+    head += 1
+  }
+
+  entered = chars[head..chars.size - tail].map(char => Letter.typed(char))
+  draft[..head].list() + entered + draft[draft.size - tail..].list()
+}
