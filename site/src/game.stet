@@ -7,7 +7,8 @@ import ./generator/lexicon { lexicon }
 import ./progress
 import ./rules/board { Board }
 import ./rules/clues { Clue, clue_for }
-import ./rules/draft { Letter, edited, rubbed_out, text_of }
+import ./rules/draft { Letter, edited, rubbed_out, text_of, touched_stretch }
+import ./rules/gift { Fate, Gift }
 import ./rules/gleaner { earns_gleaners_harvest, most_found }
 import ./rules/gleaning { Outcome, fully_gleaned, gleaned_so_far, outcome_of, useful_count }
 import ./rules/hints { Hint, finest_of, hint_for }
@@ -166,10 +167,12 @@ pub helper game(day: Day, puzzle: Puzzle) {
     @pointed_share = none
   }
 
-  // The word so far, and what came of the last one that was tried.
+  // The word so far, and what came of the last one that was tried, and of giving it.
   pub var draft = List<Letter>()
   pub live spelling = text_of(@draft, puzzle.dial)
+  pub live can_give = touched_stretch(@draft) is not none
   pub var outcome: Outcome? = none
+  pub var gift: Gift? = none
 
   pub fn add_letter(letter: Letter) { @draft.push(letter) }
 
@@ -192,7 +195,22 @@ pub helper game(day: Day, puzzle: Puzzle) {
     }
 
     @outcome = tried
+    @gift = none
     @draft.clear()
+  }
+
+  pub fn give_word() {
+    stretch = touched_stretch(@draft) else return
+    (chosen, seen) = (@farmer, copy @board.shares)
+    try_word()
+    some(:found(spelled) | :known(spelled)) = copy @outcome else return
+
+    // Trying a word turns to its holder, whose share the next Give would then replace.
+    if @farmer != chosen { choose_farmer(chosen) }
+
+    share = Share { word: spelled, stretch }
+    fate: Fate = if @board.shares == seen { give_share(chosen, share) } else { :overtaken }
+    @gift = Gift { farmer: chosen, share, fate }
   }
 
   fn add_found(word: Word) {
@@ -222,12 +240,16 @@ pub helper game(day: Day, puzzle: Puzzle) {
     }
   }
 
-  pub fn give(offer: Offer) {
-    var changed = copy @board
+  // The list of offers already says why a stretch is refused.
+  pub fn give(offer: Offer) { _ = give_share(offer.farmer, offer.share) }
 
-    // The list of offers already says why a stretch is refused.
-    changed.give(offer.farmer, offer.share) catch _ { return }
-    if make_move(changed) { move_on(offer.farmer) }
+  fn give_share(farmer: Int, share: Share) -> Fate {
+    var changed = copy @board
+    changed.give(farmer, share) catch refusal { return :refused(refusal) }
+    if not make_move(changed) { return :overtaken }
+
+    move_on(farmer)
+    :given
   }
 
   pub fn take_back(farmer: Int) {

@@ -52,3 +52,8 @@ pub fn touch(tab: BrowserTab, hours: [Int]) {
 
 // The hours that are marked as touched, from midnight.
 pub fn marks(tab: BrowserTab) -> Text { tab.texts(css(".tile.touched .numeral")).join(" ") }
+
+pub fn touch_and_give(tab: BrowserTab, hours: [Int]) {
+  touch(tab, hours)
+  tab.click("Give")
+}

@@ -1,5 +1,5 @@
 // The word so far, and the hours that were touched to spell it.
-import ./clock { Hour }
+import ./clock { Hour, Stretch }
 import ./spelling { Dial }
 
 // A letter that was touched is kept as its hour, so the field and the dial's marks can't disagree.
@@ -16,6 +16,16 @@ fn Letter.is_space(self) -> Bool { self is :typed(char) and char.is_space() }
 
 pub fn text_of(draft: [Letter], dial: Dial) -> Text {
   draft.map(letter => "{letter.char_on(dial)}").join("")
+}
+
+// From the first hour touched to the last. This is none unless there's a word so far, and each of
+// its letters was touched.
+pub fn touched_stretch(draft: [Letter]) -> Stretch? {
+  letters = draft.filter(letter => not letter.is_space())
+  if letters.any(letter => letter is :typed(_)) { return none }
+
+  (some(:touched(first)), some(:touched(last))) = (letters.first(), letters.last()) else return none
+  Stretch { first, last }
 }
 
 // Takes off the last letter, and any spaces after it.

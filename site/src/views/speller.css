@@ -1,4 +1,4 @@
-.speller { display: flex; flex-flow: row wrap; align-items: stretch; gap: 2px 6px }
+.speller { display: flex; flex-flow: row wrap; align-items: stretch; gap: 2px 6px; outline: none }
 
 input {
   flex: 1 1 0;

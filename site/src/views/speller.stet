@@ -3,12 +3,15 @@ import icons { Icon }
 import ../game { game }
 import ../rules/clock { Hour }
 import ../rules/draft { Letter }
+import ../rules/gift { Gift }
 import ../rules/gleaning { Outcome }
+import ./wording { ends_text }
 
 pub view Speller(play: game) {
   <form
     class="speller"
     id="speller"
+    tabindex="-1"
     on.submit={
       play.try_word()
       bring_into_sight()
@@ -39,8 +42,26 @@ pub view Speller(play: game) {
       <Icon name={icons.delete}/>
     </button>
     <button class="primary" on.click={go_on_typing(event)}>"Try"</button>
+    <button
+      type="button"
+      class="primary"
+      disabled={not play.can_give}
+      on.click={
+        play.give_word()
+
+        // The button is now disabled, and the field would keep the keys for Undo and Hint.
+        Window.focus("speller")
+        bring_into_sight()
+      }
+    >
+      "Give"
+    </button>
     <div class="reply" aria-live="polite">
-      if play.outcome is some(outcome) { {reply_text(play, outcome)} }
+      if play.gift is some(gift) {
+        if gift.is_still_true(play.board) { {gift_text(play, gift)} }
+      } else if play.outcome is some(outcome) {
+        {reply_text(play, outcome)}
+      }
     </div>
   </form>
 }
@@ -96,5 +117,18 @@ fn reply_text(play: game, outcome: Outcome) -> Text {
     :not_built_in(letters) => "{letters} isn’t in the village’s word list."
     :does_not_fit(word) => "{word} doesn’t fit the dial."
     :found(word) => "You found {word}."
+  }
+}
+
+fn gift_text(play: game, gift: Gift) -> Text {
+  farmers = play.board.puzzle.farmers
+  (word, ends) = (gift.share.word, ends_text(gift.share.stretch))
+  subject = if play.outcome is some(:found(_)) { "You found {word}, but it" } else { "{word}" }
+  match gift.fate {
+    :given => "{farmers[gift.farmer].name} has {word}, from {ends}."
+    :refused(:not_on_offer) => "{subject} doesn’t fit from {ends}."
+    :refused(:hours_taken(owner)) => "{subject} runs into {farmers[owner].name}’s hours."
+    :refused(:word_taken(holder)) => "{farmers[holder].name} already has {word}."
+    :overtaken => "{subject} wasn’t given, since another tab had played."
   }
 }

@@ -1,7 +1,7 @@
 import test_tabs { BrowserTab, css, open_blank_tab, open_tab }
 import ../player {
   chosen_farmer, find, found_words, give, hour, is_on_screen, marks, offered_ends, offers, pick,
-  reply, shares, touch,
+  reply, shares, touch, verdicts,
 }
 
 with test_tabs
@@ -200,7 +200,7 @@ test "a question mark asks for a hint only outside the field" {
 }
 
 fn is_all_in_sight(tab: BrowserTab) -> Bool {
-  [".dial", "#spelling", ".reply"].all(part => is_on_screen(tab, css(part), 664))
+  [css(".dial"), css("#spelling"), "Give", css(".reply")].all(part => is_on_screen(tab, part, 664))
 }
 
 fn open_phone(address: Str) -> BrowserTab {
@@ -235,4 +235,21 @@ test "on a phone, each day opens with room to spell, so the dial doesn't move un
     tab.visit("/?day={day}")
     expect is_all_in_sight(tab)
   }
+}
+
+test "on a phone, a word is given without the dial, the field, Give or the reply leaving sight" {
+  set_time_limit(120s)
+  tab = open_phone("/?date=2027-01-09")
+  for target in [hour(18), hour(20), hour(21), hour(22), "Give"] {
+    expect is_all_in_sight(tab)
+    tab.tap(target)
+  }
+
+  expect reply(tab) == "Amina has LIST, from 18 to 22." and verdicts(tab) == ["Just right"]
+  expect is_all_in_sight(tab) and not tab.is_focused("Your word")
+
+  // A long verdict makes the cards taller.
+  tab.tap("Tomás")
+  for target in [hour(10), hour(11), hour(12), hour(13), "Give"] { tab.tap(target) }
+  expect verdicts(tab)[1] == "Scorched: 4 night hours short" and is_all_in_sight(tab)
 }
