@@ -2,6 +2,7 @@
 import ../game { game }
 import ../rules/offers { Offer }
 import ./geometry { arc, middle_of, placed_at }
+import ./speller { keep_in_sight }
 
 // The ribbons share the room between the tiles and the pool.
 const outer_edge = 174.0
@@ -34,7 +35,10 @@ view Ribbon(play: game, offer: Offer, radius: F64, lane: F64) {
     class.pointed={play.preview == offer.share}
     on.pointerenter={play.point_at(offer.share)}
     on.pointerleave={play.point_at(none)}
-    on.click={play.give(offer)}
+    on.click={
+      play.give(offer)
+      keep_in_sight(play)
+    }
   >
     <path class="edge" d={@path} stroke-width={@width}/>
     <path class="cloth" d={@path} stroke-width={@width - @gap}/>

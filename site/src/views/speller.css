@@ -1,4 +1,4 @@
-.speller { display: flex; flex-flow: row wrap; align-items: stretch; gap: 2px 6px; outline: none }
+.speller { display: flex; flex-flow: row wrap; align-items: stretch; gap: 2px 6px; outline: none; container-type: inline-size }
 
 input {
   flex: 1 1 0;
@@ -16,3 +16,9 @@ input::placeholder { font: italic 1rem var(--font-heading); letter-spacing: 0; t
 
 /* The reply's line is always there, so that nothing moves when it comes. */
 .reply { flex-basis: 100%; min-height: 1.4em; padding-inline: 4px; font-size: 0.875rem; line-height: 1.4; overflow-wrap: anywhere }
+
+/* In a narrow column, three buttons beside the field would leave no room for the word. */
+@container (width < 300px) {
+  input { flex-basis: 100%; margin-bottom: 4px }
+  .primary { flex-grow: 1 }
+}

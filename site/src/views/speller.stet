@@ -8,6 +8,8 @@ import ../rules/gleaning { Outcome }
 import ./wording { ends_text }
 
 pub view Speller(play: game) {
+  task open_in_sight { keep_in_sight(play) }
+
   <form
     class="speller"
     id="speller"
@@ -96,6 +98,12 @@ fn follow_field(play: game, text: Str, input: TextEvent) {
   before_edit = before_caret.strip_suffix(entered) else before_caret
   play.edit_word(text.chars.list(), before_edit.char_count(), before_caret.char_count())
   bring_into_sight()
+}
+
+// Shares make the farmers' cards taller, which on a phone can push the word off the first screen.
+pub fn keep_in_sight(play: game) {
+  is_under_way = play.board.letters() > 0 and play.medal is none
+  if is_under_way and Window.matches_media("(max-width: 699px)") { bring_into_sight() }
 }
 
 // If a window is too low for both, it's the word that shows.

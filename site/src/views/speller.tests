@@ -253,3 +253,25 @@ test "on a phone, a word is given without the dial, the field, Give or the reply
   for target in [hour(10), hour(11), hour(12), hour(13), "Give"] { tab.tap(target) }
   expect verdicts(tab)[1] == "Scorched: 4 night hours short" and is_all_in_sight(tab)
 }
+
+test "on a phone, Give and the reply stay in sight when a ribbon or a save makes the cards taller" {
+  set_time_limit(120s)
+  tab = open_phone("/?day=12")
+  tab.tap("Tomás")
+  find(tab, "mat")
+  tab.tap(css(".ribbon:not(.ribbon + .ribbon) text", text: "A"))
+  expect verdicts(tab) == ["Scorched: 4 night hours short"] and is_all_in_sight(tab)
+  tab.visit("/?day=1")
+  tab.visit("/?day=12")
+  expect is_all_in_sight(tab)
+}
+
+test "the field has room for a long word beside its buttons, in each layout" {
+  set_time_limit(120s)
+  tab = open_phone("/?day=1")
+  tab.type("Your word", "watering")
+  for width in [360, 390, 700, 768, 1080, 1366] {
+    tab.resize(width, 800)
+    expect not tab.overflows_horizontally(css("#spelling"))
+  }
+}
