@@ -50,6 +50,16 @@ view DayScreen(day: Day) {
   live play = game(day, @chapter.puzzle)
   var listener = shortcuts.Listener()
 
+  // The medals are under the basket, which on most screens is below the fold. If a window is too
+  // low for their whole panel, it's the top that shows.
+  task show_harvest {
+    restart on @play.winning_moves
+
+    if @play.winning_moves == 0 { return }
+    Window.scroll_into_view("harvest")
+    Window.scroll_into_view("medals")
+  }
+
   <div
     class="page"
     on.keydown={

@@ -281,7 +281,11 @@ pub helper game(day: Day, puzzle: Puzzle) {
     if keep(shares) { move_on(0) }
   }
 
+  // How many of this tab's moves have left the day won.
+  pub var winning_moves = 0
+
   fn move_on(from: Int) {
+    if @medal is not none { @winning_moves += 1 }
     put_down()
     @farmer = next_in_need(@board, from) else @farmer
   }

@@ -10,8 +10,8 @@ const gleaners_title = "The gleaner’s harvest"
 pub view Harvest(play: game, day: Day, medal: Medal) {
   live dates = calendar()
 
-  <section class="panel harvest">
-    <div class="marks">
+  <section class="panel harvest" id="harvest">
+    <div class="marks" id="medals">
       <MedalMark medal={medal}/>
       if play.is_gleaners_harvest { <GleanersMark/> }
     </div>

@@ -1,7 +1,7 @@
-import test_tabs { BrowserTab, css, open_tab }
+import test_tabs { BrowserTab, css, open_blank_tab, open_tab, wait }
 import time
 import ../days { Day, season_days }
-import ../player { find, found_words, give, glean_for, targets }
+import ../player { find, found_words, give, glean_for, is_on_screen, targets, touch_and_give }
 import ../rules/solver { letters_in, solutions }
 
 with test_tabs
@@ -173,4 +173,61 @@ test "a gleaner's harvest doesn't erase another tab's, and is awarded again if i
   tab.store(:local, "gleaned", none, is_heard: false)
   tab.reload()
   expect gleaned_in_almanac(tab) == ["Day 1"]
+}
+
+fn is_harvest_in_sight(tab: BrowserTab, height: Int) -> Bool {
+  [".harvest .watered", ".harvest .gleaner", ".harvest a"].all(part => {
+    is_on_screen(tab, css(part), height)
+  })
+}
+
+test "a winning Give brings both medals and Next day into sight, on any screen" {
+  set_time_limit(120s)
+  (width, height) = each((1366, 650), (390, 664), (320, 568), (700, 280), (700, 441))
+  tab = open_blank_tab()
+  tab.add_touch_screen()
+  tab.resize(width, height)
+  tab.visit("/?day=1")
+  touch_and_give(tab, [12, 14, 15, 16])
+  touch_and_give(tab, [8, 9, 10])
+  wait(1s)
+  expect is_harvest_in_sight(tab, height)
+}
+
+type Win = offer | ribbon | redo | undo
+
+test "any other winning move does too, but opening a won day stays at the top" {
+  set_time_limit(120s)
+  tab = open_blank_tab()
+  tab.add_touch_screen()
+  tab.resize(390, 664)
+  tab.visit("/?day=1")
+  touch_and_give(tab, [12, 14, 15, 16])
+  find(tab, "ate")
+  win = each(Win.all)
+  if win == :ribbon {
+    tab.tap(css(".ribbon.suits text", text: "T"))
+  } else {
+    tab.tap(css(".offer.suits"))
+  }
+
+  if win is :redo | :undo {
+    tab.tap(if win == :redo { "Undo" } else { "Clear" })
+    tab.press_in("Amina", if win == :redo { "ctrl+shift+z" } else { "ctrl+z" })
+  }
+
+  wait(1s)
+  expect is_harvest_in_sight(tab, 664)
+  tab.visit("/?day=2")
+  tab.visit("/?day=1")
+  expect is_on_screen(tab, css("h1"), 664) and not is_harvest_in_sight(tab, 664)
+}
+
+test "the next day opens at the top, though the last was won further down" {
+  tab = open_tab("/?day=1")
+  tab.resize(390, 664)
+  touch_and_give(tab, [12, 14, 15, 16])
+  touch_and_give(tab, [8, 9, 10])
+  tab.click("Next day")
+  expect is_on_screen(tab, css("h1"), 664) and is_on_screen(tab, "Give", 664)
 }
