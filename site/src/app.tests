@@ -27,9 +27,10 @@ test "the rules explain gleaning, and all three medals" {
   expect tab.count(css(".prize .medal")) == 3 and tab.has_text(css(".prize"), "the basket alone")
 }
 
-test "the rules explain typing anywhere, and Hint's key" {
+test "the rules explain Give, typing anywhere, and Hint's key" {
   tab = open_tab("/")
   tab.click("How to play")
+  expect tab.has_text(css("dialog li"), "Give tries the word and hands it to the chosen farmer")
   expect tab.has_text(css("dialog li"), "Typing a letter anywhere begins a word")
   expect tab.texts(css("dialog kbd")).has("?") and not tab.texts(css("dialog kbd")).has("H")
 }
