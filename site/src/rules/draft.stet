@@ -21,6 +21,16 @@ pub fn text_of(draft: [Letter], dial: Dial) -> Text {
 // From the first hour touched to the last. This is none unless there's a word so far, and each of
 // its letters was touched.
 pub fn touched_stretch(draft: [Letter]) -> Stretch? {
+  claim (result is not none)
+    == ((any letter in draft { letter is :touched(_) }) and every letter in draft {
+      if letter is :typed(char) { char.is_space() }
+    })
+
+  claim if result is some(stretch) {
+    spec touches = draft.filter(letter => letter is :touched(_))
+    touches.first() == :touched(stretch.first) and touches.last() == :touched(stretch.last)
+  }
+
   letters = draft.filter(letter => not letter.is_space())
   if letters.any(letter => letter is :typed(_)) { return none }
 
@@ -30,6 +40,10 @@ pub fn touched_stretch(draft: [Letter]) -> Stretch? {
 
 // Takes off the last letter, and any spaces after it.
 pub fn rubbed_out(draft: [Letter]) -> List<Letter> {
+  claim result.size <= draft.size and result == draft[..result.size]
+  claim draft[result.size..].count(letter => not letter.is_space())
+    == min(1, draft.count(letter => not letter.is_space()))
+
   draft[..(draft.find_last_where(letter => not letter.is_space()) else 0)].list()
 }
 
@@ -37,6 +51,13 @@ pub fn rubbed_out(draft: [Letter]) -> List<Letter> {
 // were just entered. The letters at either end that the edit left alone keep their hours.
 pub fn edited(draft: [Letter], dial: Dial, chars: [Char], from: Int, caret: Int) -> List<Letter> {
   require 0 <= from <= caret <= chars.size
+
+  // The draft has just what the field shows.
+  claim result.size == chars.size and every i, letter in result { letter.char_on(dial) == chars[i] }
+
+  // Typing never passes for a touch, and never marks an hour.
+  claim every i in from..caret { result[i] is :typed(_) }
+  claim every letter in result { letter is :typed(_) or draft.has(letter) }
 
   var tail = 0
   while tail < min(draft.size, chars.size - caret)
