@@ -75,7 +75,8 @@ Gleaning:
   The next one has to be asked for. A clue that none is missing goes at the next move.
 - On a 390 by 664 phone, the whole dial, the word so far, Give and the reply are in sight together,
   until the day is won. The dial and the farmers' pictures are smaller on a short phone, and
-  spelling scrolls to them if need be.
+  spelling scrolls to them if need be. On a phone, so does touching a ribbon, or opening a day
+  that's under way.
 - A saved word that can't be found on its day is left out. So is a saved share whose word hasn't
   been found, and finding the word doesn't bring that share back.
 
@@ -107,6 +108,11 @@ These hold for every dial, word and puzzle. The claims are in site/src, most of 
   the built-in ones that fit the dial and aren't in the basket. The found words are just the saved
   ones among those, in alphabetical order. A word counts as useful exactly when one of its stretches
   suits a crop (gleaning.stet).
+- **A word so far has hours to give exactly when each of its letters was touched,** and they run
+  from the first hour touched to the last. Rubbing out takes one letter, and leaves those before it
+  their hours. After an edit, the word is what the field holds, no new hour is marked, and the
+  letters that were entered have none. Working out which those are, and that the others keep their
+  hours, is only tested (draft.stet).
 - **A share is refused exactly when it would break one of those rules, and the reason is true.** A
   farmer who is named really holds the word, or one of the hours. Giving a share or taking it back
   leaves everybody else's as it was (board.stet).
@@ -158,12 +164,14 @@ checked at run time.
 - That today is the player's own date, and turns over at their midnight.
 - That following the hints finishes a day, and that the shortest stretch is listed first.
 - Spelling by touch and by keys, that it sets off no shortcut, and that trying changes no share.
+- That Give goes to the chosen farmer and to nobody else, that its reply is true, and that one Undo
+  reverses it and leaves the word found.
 - When the page says that no way has more, and that a clue stays the same until a word is found.
 - Writing shares, found words and medals to the browser and reading them back, including those that
   an earlier version saved, and saves that are partly damaged. That no medal is ever lost.
 - Undo, and two tabs at once, even if one has missed the other's moves.
-- The layout on narrow screens, and that the hint, the clue, the dial and the word so far are in
-  sight when they're needed. No test brings up a phone's own keyboard.
+- The layout on narrow screens, and that the hint, the clue, the dial, the word so far, Give and the
+  medals are in sight when they're needed. No test brings up a phone's own keyboard.
 
 ## The code
 
