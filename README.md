@@ -7,7 +7,7 @@ its first letter to its last. Each crop needs its own amount, and some want it a
 Pick a farmer, pick a word, and then pick one of the stretches that it offers, from the list or on
 the dial. Make every plot thrive to win the day. Do it with as many letters as the basket allows for
 the finest harvest. You can also spell words that you spot on the dial, and win with the most of
-those for the gleaner's harvest. Give hands a word that you've touched out on the dial straight to a
+those for the gleaner's harvest. Give hands a word that you've spelled on the dial straight to a
 farmer, with those hours. The almanac has a season of twelve days, and a generated puzzle for every
 date. There are hints, clues and Undo, and your shares, found words and medals are kept in the
 browser.

@@ -39,7 +39,7 @@ pub view Help(on.close) {
         "Hint uses only the words you have. Clue gives the first hour and the length of a word that you still need for the gleaner’s harvest."
       </li>
       <li>
-        "If you touched every letter on the dial, Give tries the word and hands it to the chosen farmer, from the first hour you touched to the last. It replaces any share they had."
+        "If you spell a word just by touching the dial, Give tries the word and hands it to the chosen farmer, from the first hour you touched to the last. It replaces any share they had."
       </li>
       <li>"Typing a letter anywhere begins a word. For a hint, press ? outside the field."</li>
     </ul>
