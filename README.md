@@ -104,18 +104,18 @@ These hold for every dial, word and puzzle. The claims are in site/src, most of 
 - **No hour and no word belongs to two farmers,** and every share is a basket word or a found word
   that's spelled clockwise from the share's first hour to its last. That's true of every board,
   including one that's read from a save (board.stet).
-- **A word that's tried has the first outcome that applies.** The words that can be found are just
-  the built-in ones that fit the dial and aren't in the basket. The found words are just the saved
-  ones among those, in alphabetical order. A word counts as useful exactly when one of its stretches
-  suits a crop (gleaning.stet).
+- **A share is refused exactly when it would break that rule, and the reason is true.** A farmer who
+  is named really holds the word, or one of the hours. Giving a share or taking it back leaves
+  everybody else's as it was (board.stet).
+- **Trying a word finds it exactly when it's built in, fits the dial, and is new to you.** A word in
+  the basket isn't new, and the reason for a refusal is true. Your found words are just the saved
+  ones that can be found that day, in alphabetical order. A word is useful exactly when one of its
+  stretches suits a crop. Counting the useful words is only tested (gleaning.stet).
 - **A word so far has hours to give exactly when each of its letters was touched,** and they run
-  from the first hour touched to the last. Rubbing out takes one letter, and leaves those before it
-  their hours. After an edit, the word is what the field holds, no new hour is marked, and the
-  letters that were entered have none. Working out which those are, and that the others keep their
-  hours, is only tested (draft.stet).
-- **A share is refused exactly when it would break one of those rules, and the reason is true.** A
-  farmer who is named really holds the word, or one of the hours. Giving a share or taking it back
-  leaves everybody else's as it was (board.stet).
+  from the first hour touched to the last. Rubbing out takes the last letter, and the rest keep
+  their hours. Editing in the field never marks a new hour. It's only tested that the touched hours
+  spell the word that's tried, and that an edit takes the hours from just the letters that it
+  changes (draft.stet).
 - **A list of saved shares that keeps the rules comes back whole.** Any other loses only shares that
   the rules refuse, and nobody gains one (board.stet). **No two days are saved under the same name**
   (days.stet).
@@ -129,27 +129,26 @@ These hold for every dial, word and puzzle. The claims are in site/src, most of 
 - **The solver finds all of a puzzle's solutions, and nothing else.** They're just the boards that
   win the day, and have the same scores (solver.stet).
 - **A won day is the finest harvest exactly when no way of watering everyone from the basket has
-  more letters.** If the basket can win the day at all, the score that it asks for can be reached. A
-  board that equals the best score with every word found can't be beaten, whatever is found
-  (medals.stet).
+  more letters.** If the basket can win the day at all, that target can be reached (medals.stet).
 - **The gleaner's target can be reached, and no won board beats it.** Its medal goes to exactly the
   won boards that meet it, if it's above zero (gleaner.stet).
-- **A clue is of an unfound word,** in a solution that meets the gleaner's target with the fewest of
-  those. It says that none is missing exactly when the player's words can earn the medal
-  (clues.stet).
-- **There's always a hint,** unless the board already has a solution that's aimed for, or there is
-  none. It tells you to take a word back only if you can't get there with all your shares, and names
-  one that has to go on a way that takes back the fewest. A share that it suggests is for a farmer
-  who has none, can be given, has a basket word or a found word, and is part of a solution that
-  keeps all of yours. Any solution that reaches the finest harvest's target is aimed for
-  (hints.stet).
+- **A clue points to a word that you haven't found,** on a board that earns the gleaner's harvest.
+  It says that none is missing exactly when your words can earn that medal. It picks the board with
+  the fewest words left to find, but counting those is only tested (clues.stet).
+- **There's always a hint, until you reach its goal,** if the words you have can reach it. The goal
+  is to water everyone, or the finest harvest once the day has a medal. Choosing between those two
+  is only tested (hints.stet).
+- **A hint's advice is sound.** A share that it suggests is for a farmer who has none, uses a word
+  that you have, and leads to the goal with all your shares kept. It tells you to take a word back
+  only if the words you have offer no such way, and then follows a way that takes back the fewest. A
+  word that you haven't found might still save your shares (hints.stet).
 - **A generated basket is in alphabetical order,** so it doesn't show which words were planted
   (generator.stet).
 
-The proofs stop at these functions' answers. They don't cover game.stet, which passes them the day's
-puzzle, words, solutions and targets, or the views, which draw what they return. They also don't say
-that a call ends, or that it doesn't panic. Indexes, sums and `require` lines that aren't proved are
-checked at run time.
+The proofs cover the rules, and not the page that uses them. Handing them the right puzzle, words,
+farmer and targets (game.stet), saving, and drawing their answers are only tested. Nor do the proofs
+say that a call ends, or that it doesn't panic. Indexes, sums and `require` lines that aren't proved
+are checked at run time.
 
 ## What's only tested
 
@@ -166,7 +165,9 @@ checked at run time.
 - Spelling by touch and by keys, that it sets off no shortcut, and that trying changes no share.
 - That Give goes to the chosen farmer and to nobody else, that its reply is true, and that one Undo
   reverses it and leaves the word found.
-- When the page says that no way has more, and that a clue stays the same until a word is found.
+- That the page says "No way of watering everyone has more" only of a board with the best score that
+  every built-in word allows. It's proved that no board beats that score.
+- That a clue stays the same until a word is found.
 - Writing shares, found words and medals to the browser and reading them back, including those that
   an earlier version saved, and saves that are partly damaged. That no medal is ever lost.
 - Undo, and two tabs at once, even if one has missed the other's moves.
