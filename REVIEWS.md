@@ -34,3 +34,55 @@ the dial, the word, Give and the reply are meant to be in sight until the day is
 4. **Enter doesn't try a word whose last letter was tapped with a finger.** With a touch screen and
    a keyboard, follow the ticket's case 5 by tapping. Enter does nothing, and SING stays in the
    field. Try works, and so does Enter after a mouse click.
+
+## January 9, 2027, again, at 88cfdbf
+
+**One bug found.** It's in how the page is drawn. I found none in the rules.
+
+I played the built site in Chromium, and looked where the review above didn't.
+
+- Dark mode, high contrast and a 24-pixel default font. High contrast and touch were emulated, and I
+  had no other browser and no screen reader.
+- Double clicks and taps on Give, Try, Hint, Clue, an offer, taking back and Next day, at five sizes.
+  Fast taps round the dial, and a wide fingertip beside a ribbon.
+- Typing after the button with the focus is disabled or removed, the field's own undo, shortcuts
+  behind a dialog, and letters outside A to Z.
+- Tabs on days 1 and 12 at once, a frozen tab, leaving the site and coming back, and storage that's
+  blocked, cleared from another tab, or full and then freed. A killed browser.
+- The site in a subfolder, and eight languages and time zones, from UTC−11 to UTC+14.
+- Every date from 2000 to 2024 can be solved, by the project's own solver.
+
+### The bug
+
+**In high contrast mode, the chosen farmer's needs and the word in hand can't be read.**
+
+- **Input:** turn on forced colors, as Windows' contrast themes do. In Chromium's DevTools, that's
+  Rendering, "Emulate CSS media feature forced-colors". Open day 1, and click WATER.
+- **Right answer:** Amina's card says "barley" and "5–6 hours", and the button says WATER, as
+  legibly as the other cards and words. A player needs those hours to pick a share.
+- **What it did:** in the light theme they're white on near white (#fff on #fffaf0, and on #fffdf8),
+  so the button looks blank. In the dark theme they're black on dark blue (#000 on #25263c, and on
+  #31324c). It happens to whichever farmer is chosen, and to the word on their card too.
+
+### For the owner to decide
+
+1. **Undo after a win moves the buttons, so a second Undo misses.** Win day 12 with Give, using the
+   shares of the ticket's case 8, and press Undo twice without moving. Only one share goes. The
+   buttons drop by 61 pixels at 1366 by 650, 118 at 390 by 664, and 132 at 768 by 1024, where the
+   second tap lands on the dial and spells an A. This is akin to point 1 above, but isn't only on
+   phones.
+2. **A Clear can't be undone once you leave the day.** On day 1, give 12, 14, 15, 16, press Clear,
+   open day 2 from the almanac, and go Back. The share is gone and Undo is disabled. Clear doesn't
+   ask first, and neither README.md nor How to play says how long Undo lasts.
+3. **When saving works again, only one of a day's two medals is saved.** With storage full, give 12,
+   14, 15, 16 and 8, 9, 10 on day 1. Free the storage, win day 2, and reload. Day 1 has "Every plot
+   watered", but has lost the gleaner's harvest, which the almanac showed until the reload. The page
+   did warn at the first win.
+4. **A killed browser loses a win without warning,** as README.md allows. Killed a second after day 1
+   was won, it lost the shares, words and medals. After eight seconds it kept them.
+5. **Only A to Z count as letters,** though README.md says that a letter typed anywhere goes to the
+   word. Typing `éat` and Enter on a fresh page gets "AT isn’t in the village’s word list." With a
+   Turkish keyboard's `ı` or `İ`, SING is refused as "SıNG" or "SİNG".
+6. **Ctrl+Z doesn't undo a share after a click on the dial or on Try,** since those put the focus in
+   the field. On day 1, give 12, 14, 15, 16, click 8, 9, 10 and Try, and press Ctrl+Z. Nothing
+   happens, though the field is empty and Undo is enabled.
