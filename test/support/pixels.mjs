@@ -2,11 +2,11 @@
 
 // Takes a picture, and gives the brightness of each pixel within each box.
 export async function brightnessIn(tab, boxes) {
-  await tab.run(() => Promise.allSettled(document.getAnimations().map((it) => it.finished)));
-  const { data } = await tab.send("Page.captureScreenshot");
+  await tab.run(() => document.getAnimations().forEach((it) => it.finish()));
+  const { data } = await tab.send("Page.captureScreenshot", { optimizeForSpeed: true });
   return tab.run(async (png, boxes) => {
-    const picture = await createImageBitmap(new Blob([Uint8Array.from(atob(png), (c) => c.charCodeAt(0))]));
-    const pen = new OffscreenCanvas(picture.width, picture.height).getContext("2d");
+    const picture = await createImageBitmap(new Blob([Uint8Array.fromBase64(png)]));
+    const pen = new OffscreenCanvas(picture.width, picture.height).getContext("2d", { willReadFrequently: true });
     pen.drawImage(picture, 0, 0);
 
     // This is WCAG's relative luminance.
@@ -22,13 +22,14 @@ export async function brightnessIn(tab, boxes) {
 // From 1, for the same brightness, to 21 for black and white.
 export const contrast = (a, b) => (Math.max(a, b) + 500) / (Math.min(a, b) + 500);
 
-// Each line of text within the selector's matches, and how well its ink stands out from its paper.
+// Each line of text that's directly in a match of the selector,
+// and how well its ink stands out from its paper.
 export async function legibility(tab, selector) {
   const lines = await tab.run((selector) => {
     const lines = [];
     const texts = document.createTreeWalker(document.body, NodeFilter.SHOW_TEXT);
     for (let node; (node = texts.nextNode()); ) {
-      if (!node.data.trim() || !node.parentElement.closest(selector)) continue;
+      if (!node.data.trim() || !node.parentElement.matches(selector)) continue;
       const range = new Range();
       range.selectNode(node);
       for (const box of range.getClientRects()) lines.push({ text: node.data.trim(), ...box.toJSON() });
