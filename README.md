@@ -51,6 +51,8 @@ Where the brief is silent:
 - Tabs follow each other's moves. One that slept through some catches up at its next move, which
   then has to be made again. Browsers have no lock on this storage, so if two tabs save within a few
   milliseconds, the later one's shares or words stand.
+- In high contrast, the cards and words have the theme's colors, and a thick ring marks the chosen
+  farmer and the word in hand. The focus has a dashed ring. The pictures keep their own colors.
 
 Gleaning:
 

@@ -34,3 +34,18 @@ body { background: none }
   .panel { padding: 10px }
   .panel h2 { margin-bottom: 6px; font-size: 1rem }
 }
+
+/* In high contrast, Stet's look exempts whatever is pressed or current from the theme's colors, and
+   colors its text for a background that ours don't have. They follow the theme, and get a ring. */
+@media (forced-colors: active) {
+  [aria-pressed="true"], [aria-current] {
+    forced-color-adjust: auto;
+    outline: 4px solid Highlight;
+    outline-offset: -2px;
+    background: ButtonFace;
+    color: ButtonText;
+  }
+
+  /* The focus has a ring too, which mustn't be taken for a choice. */
+  :is(a, button):focus-visible { outline-style: dashed }
+}
