@@ -1,5 +1,5 @@
 import test_tabs { BrowserTab, css, open_blank_tab, open_tab }
-import ./player { give, shares }
+import ./player { give, shares, touch_and_give }
 
 with test_tabs
 
@@ -7,8 +7,8 @@ with test_tabs
 fn medals_won(tab: BrowserTab) -> List<Text> {
   tab.click("Almanac")
   var won = List<Text>()
-  for medal in Medal.all {
-    won += tab.texts(css(".day:has(.{medal.name}) small")).map(day => "{day}: {medal.name}")
+  for medal in ["watered", "finest", "gleaner"] {
+    won += tab.texts(css(".day:has(.{medal}) small")).map(day => "{day}: {medal}")
   }
 
   tab.click("Close")
@@ -133,4 +133,23 @@ test "the almanac has the better of a day's saved medal and the one that its boa
   tab.click("Clear")
   tab.reload()
   expect medals_won(tab) == almanacs[max(shown, saved)]
+}
+
+test "medals that were won while storage was full are saved with the next move, on any day" {
+  tab = open_tab("/?day=1")
+  tab.set_storage_full(true)
+  touch_and_give(tab, [12, 14, 15, 16])
+  touch_and_give(tab, [8, 9, 10])
+  tab.set_storage_full(false)
+  tab.click("Next day")
+  give(tab, "MARCH", "21 to 2")
+  if each(true, false) {
+    tab.reload()
+    expect medals_won(tab) == ["Day 1: watered", "Day 1: gleaner"]
+  }
+
+  give(tab, "EASE", "5 to 12")
+  give(tab, "GROUND", "14 to 20")
+  tab.reload()
+  expect medals_won(tab) == ["Day 1: watered", "Day 2: watered", "Day 1: gleaner"]
 }
