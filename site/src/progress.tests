@@ -153,3 +153,60 @@ test "medals that were won while storage was full are saved with the next move, 
   tab.reload()
   expect medals_won(tab) == ["Day 1: watered", "Day 2: watered", "Day 1: gleaner"]
 }
+
+// What else happens to the browser's storage before the next move.
+type Meanwhile = nothing | other_tab_wins | other_tab_wins_unheard | emptied_unheard
+type NextMove = give | take_back | clear | undo | redo | on_another_day | in_another_tab
+
+test "once any move is saved, a reload loses no medal that the almanac showed" {
+  set_time_limit(120s)
+  tab = open_blank_tab()
+  tab.store(:local, "medals", `{"day-1":"watered","day-4":"finest"}`)
+  tab.visit("/?day=1")
+  tab.set_storage_full(true)
+  give(tab, "WATER", "6 to 11")
+  give(tab, "FIG", "13 to 16")
+  tab.click("Clear")
+  touch_and_give(tab, [12, 14, 15, 16])
+  touch_and_give(tab, [8, 9, 10])
+
+  // None of the moves below wins a day, which would award its medals anew.
+  tab.click("Clear")
+  give(tab, "HAT", "7 to 9")
+  give(tab, "MOON", "18 to 2")
+  tab.click("Undo")
+  var expected: List<Text> = ["Day 1: finest", "Day 4: finest", "Day 1: gleaner"]
+  expect medals_won(tab) == expected
+
+  tab.set_storage_full(false)
+  meanwhile = each(Meanwhile.all)
+  if meanwhile == :emptied_unheard { tab.store(:local, "medals", none, is_heard: false) }
+  if meanwhile is :other_tab_wins | :other_tab_wins_unheard {
+    is_heard = meanwhile == :other_tab_wins
+    tab.store(
+      :local,
+      "medals",
+      `{"day-1":"watered","day-4":"finest","day-5":"finest"}`,
+      is_heard: is_heard,
+    )
+    tab.store(:local, "gleaned", `["day-5"]`, is_heard: is_heard)
+    expected += ["Day 5: finest", "Day 5: gleaner"]
+  }
+
+  match each(NextMove.all) {
+    :give => give(tab, "MOON", "18 to 2")
+    :take_back => tab.click("Take back Amina’s word")
+    :clear => tab.click("Clear")
+    :undo => tab.click("Undo")
+    :redo => tab.click("Redo")
+    :on_another_day => {
+      tab.click("Almanac")
+      tab.click(css(".day small", text: "Day 2"))
+      give(tab, "MARCH", "21 to 2")
+    }
+    :in_another_tab => give(open_tab("/?day=2"), "MARCH", "21 to 2")
+  }
+
+  tab.reload()
+  expect medals_won(tab).sorted() == expected.sorted()
+}

@@ -85,6 +85,17 @@ test "words that couldn't be saved can be played, and are saved with the next mo
   expect shares(tab) == ["SING 5 hours", "HAT 3 hours"] and found_words(tab) == ["ATE", "SING"]
 }
 
+test "words that couldn't be saved are saved with the next move, beside another tab's" {
+  tab = open_tab("/?day=1")
+  tab.set_storage_full(true)
+  find(tab, "sing")
+  tab.set_storage_full(false)
+  tab.store(:local, "found/day-1", `["BED"]`, is_heard: each(true, false))
+  tab.click(css(".offer"))
+  tab.reload()
+  expect shares(tab) == ["SING 5 hours", "No water yet"] and found_words(tab) == ["BED", "SING"]
+}
+
 test "another tab's find puts a hint away, and leaves Undo alone" {
   (tab, other) = (open_tab("/?day=1"), open_tab("/?day=1"))
   give(tab, "WATER", "6 to 11")
