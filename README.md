@@ -48,6 +48,9 @@ Where the brief is silent:
 - A saved share or medal that can't be read is left out, and the others are kept.
 - If the browser won't save, the page says so, and a day's shares and found words last only until
   you leave it. A browser that's killed can lose its last minute of saves.
+- A medal that couldn't be saved stays in the almanac, and is saved with the next move, on any day
+  and in any tab. Finding a word or opening a day saves it too. If room is short, medals are saved
+  before shares. A full browser may still take a move that needs less room than the medal does.
 - Tabs follow each other's moves. One that slept through some catches up at its next move, which
   then has to be made again. Browsers have no lock on this storage, so if two tabs save within a few
   milliseconds, the later one's shares or words stand.
@@ -132,6 +135,8 @@ These hold for every dial, word and puzzle. The claims are in site/src, most of 
   win the day, and have the same scores (solver.stet).
 - **A won day is the finest harvest exactly when no way of watering everyone from the basket has
   more letters.** If the basket can win the day at all, that target can be reached (medals.stet).
+- **Merging two collections of medals keeps each day's better one,** and adds no other
+  (medals.stet). Merging the right ones, and keeping the gleaner's harvests, are only tested.
 - **The gleaner's target can be reached, and no won board beats it.** Its medal goes to exactly the
   won boards that meet it, if it's above zero (gleaner.stet).
 - **A clue points to a word that you haven't found,** on a board that earns the gleaner's harvest.
@@ -171,7 +176,8 @@ are checked at run time.
   every built-in word allows. It's proved that no board beats that score.
 - That a clue stays the same until a word is found.
 - Writing shares, found words and medals to the browser and reading them back, including those that
-  an earlier version saved, and saves that are partly damaged. That no medal is ever lost.
+  an earlier version saved, and saves that are partly damaged. That a saved move leaves no medal
+  unsaved, after storage was full or when it nearly is.
 - Undo, and two tabs at once, even if one has missed the other's moves.
 - The layout on narrow screens, and that the hint, the clue, the dial, the word so far, Give and the
   medals are in sight when they're needed. No test brings up a phone's own keyboard.

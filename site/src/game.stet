@@ -12,12 +12,12 @@ import ./rules/gift { Fate, Gift }
 import ./rules/gleaner { earns_gleaners_harvest, most_found }
 import ./rules/gleaning { Outcome, fully_gleaned, gleaned_so_far, outcome_of, useful_count }
 import ./rules/hints { Hint, finest_of, hint_for }
-import ./rules/medals { Medal, better_of, medal_for }
+import ./rules/medals { Medal, medal_for }
 import ./rules/offers { Offer, next_in_need, offers_for }
 import ./rules/puzzle { Puzzle, Share }
 import ./rules/solver { most_letters, solutions }
 import ./rules/spelling { Word }
-import ./saves { read_texts }
+import ./saves { add_texts, read_texts }
 
 // `decode_saved` has the compiler check that old saves can still be read. If it fails, each share
 // is read by itself, so that one that's damaged doesn't cost the others.
@@ -40,8 +40,10 @@ pub helper game(day: Day, puzzle: Puzzle) {
     on.outside_change: follow_other_tab(),
   )
 
+  live found_key = "found/{day.save_key()}"
+
   live found = storage.slot(
-    "found/{day.save_key()}",
+    @found_key,
     List<Text>(),
     from_text: read_texts,
     on.outside_change: put_hint_away(),
@@ -65,13 +67,12 @@ pub helper game(day: Day, puzzle: Puzzle) {
   pub live gleaners_target = most_found(@all_plans, @whole)
   pub live is_gleaners_harvest = earns_gleaners_harvest(@board, @gleaners_target)
 
-  // The shares and the medal are saved one after the other, so the medal may have been left out.
-  task award_missing_medal {
-    held = progress.medal_of(day)
-    if @medal is some(medal) and better_of(held, medal) != held { progress.award(day, medal) }
-    if @is_gleaners_harvest and not progress.has_gleaners_harvest(day) {
-      progress.award_gleaners_harvest(day)
-    }
+  // The shares and the medals are saved one after the other, so a medal may have been left out.
+  task award_missing_medal { award_medals(@board) }
+
+  fn award_medals(board: Board) {
+    is_gleaned = earns_gleaners_harvest(board, @gleaners_target)
+    progress.award(day, medal_for(board, @best_score), is_gleaned)
   }
 
   var wants_hint = false
@@ -216,13 +217,9 @@ pub helper game(day: Day, puzzle: Puzzle) {
   fn add_found(word: Word) {
     // The save may have a share that was left out for want of this word, and it mustn't come back.
     if @saved.value.any(entry => entry?.word == word) { _ = keep(@board.shares) }
-    save_found(word)
+    add_texts(@found, @found_key, [word])
+    progress.retry_unsaved_medals()
     put_hint_away()
-  }
-
-  // This adds to the newest list, so that another tab's words are kept.
-  fn save_found(word: Text) {
-    @found.change(words => if not words.has(word) { words.push(word) })
   }
 
   fn put_hint_away() { @wants_hint = false }
@@ -306,16 +303,17 @@ pub helper game(day: Day, puzzle: Puzzle) {
     @saved.read_again()
     if @saved.value != seen { return false }
 
-    // A share only comes back if its word does, so words that couldn't be saved are tried again.
-    if @found.has_failed {
-      for word in copy @so_far.found { save_found(word) }
-    }
+    // If there isn't room for everything, the medals come first.
+    award_medals(Board.restored(@so_far, shares))
 
+    // A share only comes back if its word does, so words that couldn't be saved are tried again.
+    if @found.has_failed { add_texts(@found, @found_key, []) }
     @saved.set(shares)
+
+    // Fewer shares leave more room.
+    progress.retry_unsaved_medals()
     put_hint_away()
     if @clue == :none_missing { @asked_clue = none }
-    if @medal is some(medal) { progress.award(day, medal) }
-    if @is_gleaners_harvest { progress.award_gleaners_harvest(day) }
     true
   }
 }

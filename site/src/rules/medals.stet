@@ -75,3 +75,16 @@ pub fn better_of(held: Medal?, won: Medal) -> Medal {
 
   if held == :finest { :finest } else { won }
 }
+
+// Each day's better medal, out of two collections.
+pub fn best_of_both(held: Map<Text, Medal>, won: Map<Text, Medal>) -> Map<Text, Medal> {
+  // No day loses its medal or gets a worse one, and none gets a medal that it hadn't won.
+  claim every day: Text { result.has(day) == (held.has(day) or won.has(day)) }
+  claim every day: Text {
+    (result.get(day) == :finest) == (held.get(day) == :finest or won.get(day) == :finest)
+  }
+
+  var best = copy held
+  for day, medal in won { best[day] = better_of(held.get(day), medal) }
+  best
+}
