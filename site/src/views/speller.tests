@@ -266,6 +266,42 @@ test "on a phone, Give and the reply stay in sight when a ribbon or a save makes
   expect is_all_in_sight(tab)
 }
 
+fn tap_and_give(tab: BrowserTab, hours: [Int]) {
+  for number in hours { tab.tap(hour(number)) }
+  tab.tap("Give")
+}
+
+test "on a phone, Undo and Clear after a win bring the dial back, and Redo the medals" {
+  set_time_limit(120s)
+  tab = open_phone("/?day=1")
+  tap_and_give(tab, [12, 14, 15, 16])
+  tap_and_give(tab, [8, 9, 10])
+  tab.tap("Undo")
+  expect shares(tab) == ["SING", "No water yet"]
+  expect is_all_in_sight(tab)
+
+  tab.tap("Redo")
+  for part in [".harvest .watered", ".harvest .gleaner", ".harvest a"] {
+    expect is_on_screen(tab, css(part), 664)
+  }
+
+  tab.tap("Clear")
+  expect is_all_in_sight(tab)
+  before = tab.bounding_box(css(".dial"))
+  tab.tap(hour(0))
+  expect tab.bounding_box(css(".dial")) == before
+}
+
+test "on a phone, a share from the list brings the dial back" {
+  set_time_limit(120s)
+  tab = open_phone("/?day=1")
+  tap_and_give(tab, [12, 14, 15, 16])
+  expect reply(tab) == "Amina has SING, from 12 to 16."
+  for target in ["Amina", "WATER", css(".offer .ends", text: "6 to 11")] { tab.tap(target) }
+  expect shares(tab) == ["WATER", "No water yet"] and reply(tab) == ""
+  expect is_all_in_sight(tab)
+}
+
 test "the field has room for a long word beside its buttons, in each layout" {
   set_time_limit(120s)
   tab = open_phone("/?day=1")
