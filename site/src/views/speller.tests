@@ -302,6 +302,38 @@ test "on a phone, a share from the list brings the dial back" {
   expect is_all_in_sight(tab)
 }
 
+type Move = give | ribbon | list | take_back | clear | undo | redo | undo_key | redo_key
+
+test "on a phone, any move that leaves the day unwon leaves all in sight, wherever the page was" {
+  set_time_limit(120s)
+  (move, scroll) = (each(Move.all), each(-2000.0, 2000.0))
+
+  // Day 12 has five cards, and Tomás's long verdict makes them taller.
+  tab = open_phone("/?day=12")
+  tab.tap("Tomás")
+  tap_and_give(tab, [6, 7, 9])
+  tap_and_give(tab, [15, 16, 17, 19])
+  if move is :redo | :redo_key { tab.tap("Undo") }
+  for number in [11, 12, 13] { tab.tap(hour(number)) }
+  if move != :give { tab.tap("Try") }
+
+  before = shares(tab)
+  tab.scroll_by(css(".dial"), 0.0, scroll)
+  match move {
+    :give => tab.tap("Give")
+    :ribbon => tab.tap(css(".ribbon:not(.ribbon + .ribbon) text", text: "O"))
+    :list => tab.tap(css(".offer:first-child"))
+    :take_back => tab.tap("Take back Amina’s word")
+    :clear => tab.tap("Clear")
+    :undo => tab.tap("Undo")
+    :redo => tab.tap("Redo")
+    :undo_key => tab.press("ctrl+z")
+    :redo_key => tab.press("ctrl+shift+z")
+  }
+
+  expect shares(tab) != before and is_all_in_sight(tab)
+}
+
 test "the field has room for a long word beside its buttons, in each layout" {
   set_time_limit(120s)
   tab = open_phone("/?day=1")
