@@ -80,8 +80,9 @@ Gleaning:
   The next one has to be asked for. A clue that none is missing goes at the next move.
 - On a 390 by 664 phone, the whole dial, the word so far, Give and the reply are in sight together,
   until the day is won. The dial and the farmers' pictures are smaller on a short phone, and
-  spelling scrolls to them if need be. On a phone, so does touching a ribbon, or opening a day
-  that's under way.
+  spelling scrolls to them if need be. On a phone, so does any move that leaves the day unwon,
+  even if that moves the button that was pressed, and so does touching a ribbon or opening a day
+  that's under way. Hint and Clue scroll to their notes. A phone is any window under 700 pixels wide.
 - A saved word that can't be found on its day is left out. So is a saved share whose word hasn't
   been found, and finding the word doesn't bring that share back.
 

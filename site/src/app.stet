@@ -12,7 +12,7 @@ import ./views/farmers { Farmers }
 import ./views/harvest { Harvest }
 import ./views/help { Help }
 import ./views/hint { ClueNote, HintNote }
-import ./views/speller { Speller, type_letter }
+import ./views/speller { Speller, bring_into_sight, is_phone, type_letter }
 import ./views/targets { Targets }
 import ./views/toolbar { Toolbar, carry_out, commands }
 import ./views/valley { Valley }
@@ -50,14 +50,18 @@ view DayScreen(day: Day) {
   live play = game(day, @chapter.puzzle)
   var listener = shortcuts.Listener()
 
-  // The medals are under the basket, which on most screens is below the fold. If a window is too
-  // low for their whole panel, it's the top that shows.
-  task show_harvest {
-    restart on @play.winning_moves
+  task show_what_comes_next {
+    restart on @play.moves
 
-    if @play.winning_moves == 0 { return }
-    Window.scroll_into_view("harvest")
-    Window.scroll_into_view("medals")
+    if @play.moves == 0 { return }
+    if @play.medal is not none {
+      // The medals are under the basket, which on most screens is below the fold. If a window is
+      // too low for their whole panel, it's the top that shows.
+      Window.scroll_into_view("harvest")
+      Window.scroll_into_view("medals")
+    } else if is_phone() {
+      bring_into_sight()
+    }
   }
 
   <div

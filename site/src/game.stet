@@ -271,18 +271,23 @@ pub helper game(day: Day, puzzle: Puzzle) {
 
   fn make_move(changed: Board) -> Bool {
     if changed.shares != @board.shares { @history.record(@board.shares) }
-    keep(changed.shares)
+    play_out(changed.shares)
   }
 
   fn return_to(shares: List<Share?>) {
-    if keep(shares) { move_on(0) }
+    if play_out(shares) { move_on(0) }
   }
 
-  // How many of this tab's moves have left the day won.
-  pub var winning_moves = 0
+  // How many moves have been made in this tab, including Undo and Redo.
+  pub var moves = 0
+
+  fn play_out(shares: List<Share?>) -> Bool {
+    is_made = keep(shares)
+    if is_made { @moves += 1 }
+    is_made
+  }
 
   fn move_on(from: Int) {
-    if @medal is not none { @winning_moves += 1 }
     put_down()
     @farmer = next_in_need(@board, from) else @farmer
   }

@@ -103,11 +103,13 @@ fn follow_field(play: game, text: Str, input: TextEvent) {
 // Shares make the farmers' cards taller, which on a phone can push the word off the first screen.
 pub fn keep_in_sight(play: game) {
   is_under_way = play.board.letters() > 0 and play.medal is none
-  if is_under_way and Window.matches_media("(max-width: 699px)") { bring_into_sight() }
+  if is_under_way and is_phone() { bring_into_sight() }
 }
 
+pub fn is_phone() -> Bool { Window.matches_media("(max-width: 699px)") }
+
 // If a window is too low for both, it's the word that shows.
-fn bring_into_sight() {
+pub fn bring_into_sight() {
   Window.scroll_into_view("dial")
   Window.scroll_into_view("speller")
 }
