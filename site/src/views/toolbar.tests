@@ -1,5 +1,5 @@
-import test_tabs { open_tab }
-import ../player { chosen_farmer, give, offers, pick, shares }
+import test_tabs { BrowserTab, css, open_tab }
+import ../player { chosen_farmer, give, is_on_screen, offers, pick, shares, touch_and_give }
 
 with test_tabs
 
@@ -56,4 +56,34 @@ test "Redo has a key too" {
   expect shares(tab) == nothing
   tab.press("ctrl+shift+z")
   expect shares(tab) == ["WATER 6 hours", "No water yet"]
+}
+
+fn click_in_place(tab: BrowserTab) {
+  tab.pointer_down()
+  tab.pointer_up()
+}
+
+const day_1_win: List<List<Int>> = [[12, 14, 15, 16], [8, 9, 10]]
+
+const day_12_win: List<List<Int>> = [
+  [15, 16, 17, 19],
+  [11, 12, 13],
+  [6, 7, 9],
+  [20, 21, 22, 23, 1],
+  [2, 3, 5],
+]
+
+test "after a win, two clicks at one point undo two moves, on a laptop and a tablet" {
+  set_time_limit(120s)
+  (width, height) = each((1366, 650), (768, 1024))
+  (day, gifts, left) = each((1, day_1_win, ""), (12, day_12_win, "GLAD FOX MAT"))
+  tab = open_tab("/?day={day}")
+  tab.resize(width, height)
+  for hours in gifts { touch_and_give(tab, hours) }
+  expect is_on_screen(tab, css(".harvest"), height)
+
+  tab.hover("Undo")
+  for _ in 0..2 { click_in_place(tab) }
+  expect tab.texts(css(".share b")).join(" ") == left and tab.value("Your word") == ""
+  expect shares(tab)[gifts.size - 2..].list() == nothing
 }
