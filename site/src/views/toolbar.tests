@@ -1,5 +1,5 @@
 import test_tabs { BrowserTab, css, open_tab }
-import ../player { chosen_farmer, give, is_on_screen, offers, pick, shares, touch_and_give }
+import ../player { chosen_farmer, find, give, is_on_screen, offers, pick, shares, touch_and_give }
 
 with test_tabs
 
@@ -86,4 +86,41 @@ test "after a win, two clicks at one point undo two moves, on a laptop and a tab
   for _ in 0..2 { click_in_place(tab) }
   expect tab.texts(css(".share b")).join(" ") == left and tab.value("Your word") == ""
   expect shares(tab)[gifts.size - 2..].list() == nothing
+}
+
+// Things that a move takes away or puts back, and that change the page's height.
+type Extra = nothing_more | medals | long_list | hint | long_reply
+
+test "on anything wider than a phone, Undo, Redo and Clear stay where they were pressed" {
+  set_time_limit(120s)
+  (width, height) = each((700, 390), (768, 1024), (1080, 900), (1366, 650))
+  tab = open_tab("/?day=12")
+  tab.resize(width, height)
+  extra = each(Extra.all)
+  if extra == :medals {
+    for hours in day_12_win { touch_and_give(tab, hours) }
+  } else {
+    // Each of these makes a card taller.
+    tab.click("Tomás")
+    give(tab, "MAT", "6 to 9")
+    give(tab, "THREE", "20 to 1")
+  }
+
+  match extra {
+    :nothing_more | :medals => {}
+    :long_list => find(tab, "ale")
+    :hint => tab.click("Hint")
+    :long_reply => touch_and_give(tab, [2, 10, 18])
+  }
+
+  // The page stays wherever that has left it, or is scrolled to its foot.
+  if extra == :long_list { tab.scroll_by(css(".dial"), 0.0, 2000.0) }
+  for button in ["Undo", "Undo", "Redo", "Clear", "Undo", "Clear"] {
+    tab.hover(button)
+    (place, before) = (tab.bounding_box(button), shares(tab))
+    click_in_place(tab)
+    expect shares(tab) != before
+    now = tab.bounding_box(button)
+    expect (now.x - place.x).abs() < 1.0 and (now.y - place.y).abs() < 1.0
+  }
 }
