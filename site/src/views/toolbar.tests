@@ -88,6 +88,15 @@ test "after a win, two clicks at one point undo two moves, on a laptop and a tab
   expect shares(tab)[gifts.size - 2..].list() == nothing
 }
 
+fn expect_to_stay_put(tab: BrowserTab, button: Str) {
+  tab.hover(button)
+  (place, before) = (tab.bounding_box(button), shares(tab))
+  click_in_place(tab)
+  expect shares(tab) != before
+  now = tab.bounding_box(button)
+  expect (now.x - place.x).abs() < 1.0 and (now.y - place.y).abs() < 1.0
+}
+
 // Things that a move takes away or puts back, and that change the page's height.
 type Extra = nothing_more | medals | long_list | hint | long_reply
 
@@ -116,11 +125,33 @@ test "on anything wider than a phone, Undo, Redo and Clear stay where they were 
   // The page stays wherever that has left it, or is scrolled to its foot.
   if extra == :long_list { tab.scroll_by(css(".dial"), 0.0, 2000.0) }
   for button in ["Undo", "Undo", "Redo", "Clear", "Undo", "Clear"] {
-    tab.hover(button)
-    (place, before) = (tab.bounding_box(button), shares(tab))
-    click_in_place(tab)
-    expect shares(tab) != before
-    now = tab.bounding_box(button)
-    expect (now.x - place.x).abs() < 1.0 and (now.y - place.y).abs() < 1.0
+    expect_to_stay_put(tab, button)
   }
+}
+
+test "Undo stays put wherever the page is, as the dial comes to stick to the window's top" {
+  set_time_limit(120s)
+  tab = open_tab("/?day=12")
+  tab.resize(1024, 600)
+  tab.click("Tomás")
+  give(tab, "MAT", "6 to 9")
+  for gap in [40.0, 20.0, 10.0, -40.0] {
+    tab.scroll_by(css(".dial"), 0.0, -2000.0)
+    tab.scroll_by(css(".dial"), 0.0, tab.bounding_box(css(".dial")).y - gap)
+    for button in ["Undo", "Redo"] { expect_to_stay_put(tab, button) }
+  }
+}
+
+test "the room that keeps Undo in place is given back at the next move" {
+  tab = open_tab("/?day=12")
+  tab.resize(768, 1024)
+  var places = List<F64>()
+  for _ in 0..3 {
+    tab.click("Tomás")
+    touch_and_give(tab, [6, 7, 9])
+    places.push(tab.bounding_box(css(".dial")).y)
+    tab.click("Undo")
+  }
+
+  expect places.min() == places.max()
 }
