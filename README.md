@@ -45,6 +45,8 @@ Where the brief is silent:
   opens already won gets its medal, if that wasn't saved.
 - A move that leaves the day won scrolls to its medals and the link to the next day. That includes
   Undo and Redo, but not another tab's move, or opening a day that's already won.
+- On anything wider than a phone, Undo, Redo and Clear stay under the pointer that pressed them,
+  unless the move leaves the day won. That may leave some empty room on the page, until the next move.
 - A saved share or medal that can't be read is left out, and the others are kept.
 - If the browser won't save, the page says so, and a day's shares and found words last only until
   you leave it. A browser that's killed can lose its last minute of saves.

@@ -1,4 +1,4 @@
-.page { max-width: 1500px; margin: 0 auto; padding: 0 24px 24px }
+.page { padding-bottom: 24px }
 
 header { display: flex; align-items: center; gap: 4px; height: 56px }
 h1 { margin: 0 auto 0 0; color: var(--primary-text); font-size: 1.35rem }
@@ -18,13 +18,29 @@ hgroup small { margin-inline-end: 4px; color: var(--muted-foreground); font-size
 hgroup p { margin: 2px auto 0; max-width: 36rem; color: var(--muted-foreground); text-wrap: balance }
 
 .village { grid-area: village }
-.spring { grid-area: spring; justify-self: center; width: min(100%, max(100dvh - 200px, 420px)) }
+.spring-column { grid-area: spring }
+.spring { margin-inline: auto; width: min(100%, max(100dvh - 200px, 420px)) }
 .spelling { grid-area: spelling }
 .choices { grid-area: choices; display: grid; align-content: start; gap: 10px }
 
+/* Undo, Redo and Clear stay under the pointer. anchor.stet sets the room above and below for that,
+   and the page is placed by the window's whole width, so that a scrollbar moves nothing. */
+@media not all and (max-width: 699px) {
+  .page {
+    --width: min(100vw - 48px, 1452px);
+    display: grid;
+    grid-template: auto 1fr / minmax(0, 1fr);
+    width: var(--width);
+    min-height: calc(100dvh + var(--room-below));
+    margin-inline-start: calc((100vw - var(--width)) / 2);
+  }
+
+  .spring-column { padding-top: var(--room-above) }
+}
+
 /* The dial shows the offer that's pointed at, so it stays in sight beside a long list of them. */
 @media (min-width: 700px) and (min-height: 500px) {
-  .spring { position: sticky; top: 8px; align-self: start }
+  .spring { position: sticky; top: 8px }
 }
 
 /* On a tablet the farmers stand in a row, above the dial and the words. */
@@ -34,7 +50,7 @@ hgroup p { margin: 2px auto 0; max-width: 36rem; color: var(--muted-foreground);
 }
 
 @media (max-width: 699px) {
-  .page { padding: 0 10px 24px }
+  .page { padding-inline: 10px }
   header { height: 48px; gap: 0 }
   h1 { font-size: 1.15rem }
   .label { position: absolute; width: 1px; height: 1px; overflow: hidden; clip-path: inset(50%) }
@@ -45,7 +61,7 @@ hgroup p { margin: 2px auto 0; max-width: 36rem; color: var(--muted-foreground);
   hgroup p { font-size: 0.8125rem; line-height: 1.35 }
 
   /* The word goes right under the dial, which leaves room for it on the first screen if it can. */
-  .spring { display: contents }
+  .spring-column, .spring { display: contents }
   .clock { grid-area: clock; justify-self: center; width: min(100%, 460px, max(100svh - 334px, 300px)) }
   .spelling { justify-self: center; width: min(100%, 460px) }
   .tools { grid-area: tools }

@@ -6,6 +6,7 @@ import ./days { Day, day_named }
 import ./game { game }
 import ./progress { day_to_resume }
 import ./views/almanac { Almanac }
+import ./views/anchor { anchor }
 import ./views/basket { Basket, Offers }
 import ./views/dial { Dial }
 import ./views/farmers { Farmers }
@@ -48,6 +49,7 @@ view Page() {
 view DayScreen(day: Day) {
   live chapter = day.chapter()
   live play = game(day, @chapter.puzzle)
+  live layout = anchor(@play)
   var listener = shortcuts.Listener()
 
   task show_what_comes_next {
@@ -66,6 +68,8 @@ view DayScreen(day: Day) {
 
   <div
     class="page"
+    style.--room-below="{@layout.room_below}px"
+    style.--room-above="{@layout.room_above}px"
     on.keydown={
       if type_letter(@play, event) { return }
       if @listener.press(event, commands) is some(order) { carry_out(@play, order) }
@@ -87,9 +91,11 @@ view DayScreen(day: Day) {
         <p>{@chapter.story}</p>
       </hgroup>
       <div class="village"><Farmers play={@play}/></div>
-      <div class="spring">
-        <div class="clock"><Dial play={@play}/></div>
-        <div class="tools"><Toolbar play={@play}/></div>
+      <div class="spring-column">
+        <div class="spring">
+          <div class="clock"><Dial play={@play}/></div>
+          <div class="tools"><Toolbar play={@play} layout={@layout}/></div>
+        </div>
       </div>
       <div class="spelling"><Speller play={@play}/></div>
       <div class="choices">

@@ -166,15 +166,15 @@ test "once any move is saved, a reload loses no medal that the almanac showed" {
   tab.set_storage_full(true)
   give(tab, "WATER", "6 to 11")
   give(tab, "FIG", "13 to 16")
-  tab.click("Clear")
+  for _ in 0..2 { tab.press("ctrl+z") }
   touch_and_give(tab, [12, 14, 15, 16])
   touch_and_give(tab, [8, 9, 10])
 
   // None of the moves below wins a day, which would award its medals anew.
-  tab.click("Clear")
+  for _ in 0..2 { tab.press("ctrl+z") }
   give(tab, "HAT", "7 to 9")
   give(tab, "MOON", "18 to 2")
-  tab.click("Undo")
+  tab.press("ctrl+z")
   var expected: List<Text> = ["Day 1: finest", "Day 4: finest", "Day 1: gleaner"]
   expect medals_won(tab) == expected
 
@@ -197,8 +197,8 @@ test "once any move is saved, a reload loses no medal that the almanac showed" {
     :give => give(tab, "MOON", "18 to 2")
     :take_back => tab.click("Take back Amina’s word")
     :clear => tab.click("Clear")
-    :undo => tab.click("Undo")
-    :redo => tab.click("Redo")
+    :undo => tab.press("ctrl+z")
+    :redo => tab.press("ctrl+shift+z")
     :on_another_day => {
       tab.click("Almanac")
       tab.click(css(".day small", text: "Day 2"))

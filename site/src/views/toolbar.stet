@@ -2,6 +2,7 @@
 import icons { Icon }
 import widgets/shortcuts { Command }
 import ../game { game }
+import ./anchor { anchor }
 
 pub type Order = hint | undo | redo | put_down
 
@@ -32,15 +33,33 @@ fn show_clue(play: game) {
   Window.scroll_into_view("clue")
 }
 
-pub view Toolbar(play: game) {
+pub view Toolbar(play: game, layout: anchor) {
   <div class="toolbar">
-    <button disabled={not play.can_undo} on.click={play.undo()}>
+    <button
+      disabled={not play.can_undo}
+      on.click={
+        play.undo()
+        layout.hold_toolbar()
+      }
+    >
       <Icon name={icons.undo_2}/>"Undo"
     </button>
-    <button disabled={not play.can_redo} on.click={play.redo()}>
+    <button
+      disabled={not play.can_redo}
+      on.click={
+        play.redo()
+        layout.hold_toolbar()
+      }
+    >
       <Icon name={icons.redo_2}/>"Redo"
     </button>
-    <button disabled={play.board.letters() == 0} on.click={play.start_over()}>
+    <button
+      disabled={play.board.letters() == 0}
+      on.click={
+        play.start_over()
+        layout.hold_toolbar()
+      }
+    >
       <Icon name={icons.eraser}/>"Clear"
     </button>
     <button disabled={play.medal == :finest} on.click={show_hint(play)}>
