@@ -1,5 +1,8 @@
 import test_tabs { BrowserTab, css, open_tab }
-import ../player { chosen_farmer, find, give, is_on_screen, offers, pick, shares, touch_and_give }
+import ../player {
+  chosen_farmer, find, found_words, give, is_on_screen, offers, pick, reply, shares, touch,
+  touch_and_give,
+}
 
 with test_tabs
 
@@ -154,4 +157,35 @@ test "the room that keeps Undo in place is given back at the next move" {
   }
 
   expect places.min() == places.max()
+}
+
+test "the keys for Undo and Redo work after a click on Try" {
+  tab = open_tab("/?day=1")
+  touch_and_give(tab, [12, 14, 15, 16])
+  touch(tab, [8, 9, 10])
+  tab.click("Try")
+  tab.press("ctrl+z")
+  expect shares(tab) == nothing and tab.value("Your word") == ""
+  expect found_words(tab) == ["ATE", "SING"]
+  tab.press("ctrl+shift+z")
+  expect shares(tab) == ["SING 5 hours", "No water yet"]
+  expect tab.texts(css(".tile.owned .numeral")) == ["12", "13", "14", "15", "16"]
+}
+
+test "Undo's key changes no share in the middle of a word" {
+  tab = open_tab("/?day=1")
+  touch_and_give(tab, [12, 14, 15, 16])
+  touch(tab, [8, 9])
+  tab.press("ctrl+z")
+  expect shares(tab) == ["SING 5 hours", "No water yet"]
+}
+
+test "Undo's key reverses a Give on a date's puzzle" {
+  tab = open_tab("/?date=2027-01-09")
+  tab.click("Omar")
+  touch_and_give(tab, [10, 11, 12, 13])
+  expect reply(tab) == "Omar has MATE, from 10 to 13." and tab.texts(css(".share b")) == ["MATE"]
+  expect tab.texts(css(".farmer:has(.share) strong")) == ["Omar"]
+  tab.press("ctrl+z")
+  expect tab.count(css(".share")) == 0
 }
