@@ -87,7 +87,7 @@ test "after a win, two clicks at one point undo two moves, on a laptop and a tab
 
   tab.hover("Undo")
   for _ in 0..2 { click_in_place(tab) }
-  expect tab.texts(css(".share b")).join(" ") == left and tab.value("Your word") == ""
+  expect words_given(tab) == left and tab.value("Your word") == ""
   expect shares(tab)[gifts.size - 2..].list() == nothing
 }
 
@@ -188,4 +188,73 @@ test "Undo's key reverses a Give on a date's puzzle" {
   expect tab.texts(css(".farmer:has(.share) strong")) == ["Omar"]
   tab.press("ctrl+z")
   expect tab.count(css(".share")) == 0
+}
+
+// The last of these is on the notice that saving failed, which Stet draws outside the page.
+const controls: List<Text> = [
+  "Almanac", "Dalia", "Take back Dalia’s word", "Undo", "Hint", "Your word", "Try", "EASE",
+  "Rub out the last letter", "Dismiss",
+]
+
+fn words_given(tab: BrowserTab) -> Text { tab.texts(css(".share b")).join(" ") }
+
+// There are two moves to undo, and two to redo.
+fn open_midway() -> BrowserTab {
+  tab = open_tab("/?day=2")
+  tab.set_storage_full(true)
+  give(tab, "MARCH", "21 to 2")
+  give(tab, "EASE", "5 to 12")
+  give(tab, "GROUND", "14 to 20")
+  tab.click("Take back Rafa’s word")
+  for _ in 0..2 { tab.press("ctrl+z") }
+  tab
+}
+
+test "wherever the focus is, a key undoes or redoes one move, unless the field has letters too" {
+  set_time_limit(120s)
+  tab = open_midway()
+  letters = each("", "si")
+  modifier = each("ctrl", "meta")
+  for control in controls {
+    tab.type("Your word", letters)
+    is_editing = control == "Your word" and letters != ""
+    tab.press_in(control, "{modifier}+z")
+    expect words_given(tab) == if is_editing { "MARCH EASE" } else { "MARCH" }
+    tab.type("Your word", letters)
+    tab.press_in(control, "{modifier}+shift+z")
+    expect words_given(tab) == "MARCH EASE"
+  }
+}
+
+test "the keys change no share while a dialog is open" {
+  tab = open_midway()
+  tab.click(each("How to play", "Almanac"))
+  if each(true, false) { tab.click(css("dialog h2")) }
+  tab.press(each("ctrl+z", "ctrl+shift+z"))
+  expect tab.count(css("dialog")) == 1 and words_given(tab) == "MARCH EASE"
+}
+
+test "a key that's held down undoes or redoes just one move" {
+  tab = open_midway()
+  (control, keys, after) = each(
+    ("Dalia", "ctrl z", "MARCH"),
+    ("Your word", "ctrl z", "MARCH"),
+    ("Dalia", "ctrl shift z", "MARCH EASE GROUND"),
+    ("Undo", "enter", "MARCH"),
+  )
+  tab.focus(control)
+  held = keys.split(' ').list()
+  for key in held { tab.key_down(key) }
+  for _ in 0..3 { tab.key_repeat(held[held.size - 1]) }
+  expect words_given(tab) == after
+}
+
+test "in an empty field, Undo's key brings back no letters, and a question mark is still typed" {
+  tab = open_midway()
+  tab.type("Your word", "s")
+  tab.press("backspace")
+  tab.press("ctrl+z")
+  expect words_given(tab) == "MARCH" and tab.value("Your word") == ""
+  tab.press("?")
+  expect tab.value("Your word") == "?" and tab.count(css(".hint")) == 0
 }
