@@ -68,6 +68,8 @@ Gleaning:
 - Each try empties the field, and its reply stays until the next one.
 - A letter that's typed anywhere goes to the word, unless a dialog is open, and is never a shortcut.
   Hint's key is `?`, outside the field.
+- The keys for Undo and Redo work wherever the focus is, unless a dialog is open, or the focus is in
+  the field and there's something in it, even a space. A key that's held down acts once.
 - Found words are listed alphabetically, apart from the basket, and are played by the same rules.
   Each day keeps its own through Clear, Undo and reloads, and those of different tabs are all kept.
 - A word outside the basket is useful if one of its stretches suits one of the day's crops.

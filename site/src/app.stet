@@ -15,7 +15,7 @@ import ./views/help { Help }
 import ./views/hint { ClueNote, HintNote }
 import ./views/speller { Speller, bring_into_sight, is_phone, type_letter }
 import ./views/targets { Targets }
-import ./views/toolbar { Toolbar, carry_out, commands }
+import ./views/toolbar { Toolbar, carry_out, page_commands }
 import ./views/valley { Valley }
 import ./views/wording { day_text }
 
@@ -72,7 +72,7 @@ view DayScreen(day: Day) {
     style.--room-above="{@layout.room_above}px"
     on.keydown={
       if type_letter(@play, event) { return }
-      if @listener.press(event, commands) is some(order) { carry_out(@play, order) }
+      if @listener.press(event, page_commands) is some(order) { carry_out(@play, order) }
     }
   >
     <Valley board={@play.board}/>

@@ -51,7 +51,7 @@ pub view Speller(play: game) {
       on.click={
         play.give_word()
 
-        // The button is now disabled, and the field would keep the keys for Undo and Hint.
+        // The button is now disabled, and the field would keep Hint's key.
         Window.focus("speller")
         bring_into_sight()
       }

@@ -1,6 +1,7 @@
 // The buttons under the dial, and the keys that do the same jobs.
+import browser
 import icons { Icon }
-import widgets/shortcuts { Command }
+import widgets/shortcuts { Command, Listener }
 import ../game { game }
 import ./anchor { anchor }
 
@@ -13,6 +14,10 @@ pub const commands = [
   Command { id: Order.put_down, label: "Put the word down", keys: "escape" },
 ]
 
+// Each key is heard in just one place, so that a press never acts twice.
+const history_commands = commands.filter(command => command.id is :undo | :redo)
+pub const page_commands = commands.filter(command => not history_commands.has(command))
+
 pub fn carry_out(play: game, order: Order) {
   match order {
     :hint => show_hint(play)
@@ -20,6 +25,30 @@ pub fn carry_out(play: game, order: Order) {
     :redo => play.redo()
     :put_down => play.put_down()
   }
+}
+
+// The whole document hears Undo and Redo, since the focus may be on Stet's notice, outside the
+// page.
+fn hear_history_key(play: game, key: KeyboardEvent) {
+  is_editing = key.in_text_field and not play.draft.is_empty()
+  if is_editing or document.query_selector("dialog[open]") is not none { return }
+
+  // This leaves out that the key may be in a field, where a listener would ignore it.
+  pressed = KeyEvent {
+    key: key.key,
+    code: key.code,
+    ctrl: key.ctrl_key,
+    meta: key.meta_key,
+    alt: key.alt_key,
+    shift: key.shift_key,
+  }
+
+  var listener = Listener()
+  order = listener.press(pressed, history_commands) else return
+
+  // The field would bring back letters of its own.
+  key.prevent_default()
+  if not key.repeat { carry_out(play, order) }
 }
 
 // The note is under the basket, which on a small screen is out of sight.
@@ -34,7 +63,7 @@ fn show_clue(play: game) {
 }
 
 pub view Toolbar(play: game, layout: anchor) {
-  <div class="toolbar">
+  <div class="toolbar" on.mount={document.on_keydown(key => hear_history_key(play, key))}>
     <button
       disabled={not play.can_undo}
       on.click={
