@@ -14,7 +14,7 @@ browser.
 
     stet run --watch    # serves it at http://127.0.0.1:8080
     stet prove          # proves the rules
-    stet test           # runs the tests, a few of them in Chromium
+    stet test           # runs the tests, some of them in Chromium; --scripts adds those in test/
     stet release        # writes the site to site/dist
 
 It's written in Stet, whose pages are experimental. It has only been tried in Chromium.
@@ -46,13 +46,16 @@ Where the brief is silent:
 - A move that leaves the day won scrolls to its medals and the link to the next day. That includes
   Undo and Redo, but not another tab's move, or opening a day that's already won.
 - On anything wider than a phone, Undo, Redo and Clear stay under the pointer that pressed them,
-  unless the move leaves the day won. That may leave some empty room on the page, until the next move.
+  unless the move leaves the day won. That may add empty room to the page, until the next move.
+- Undo lasts until you leave the day or reload, even after Clear. Another tab's move ends it too.
 - A saved share or medal that can't be read is left out, and the others are kept.
 - If the browser won't save, the page says so, and a day's shares and found words last only until
-  you leave it. A browser that's killed can lose its last minute of saves.
+  you leave it. That notice may cover part of the page until it's dismissed. A browser that's killed
+  can lose its last minute of saves.
 - A medal that couldn't be saved stays in the almanac, and is saved with the next move, on any day
   and in any tab. Finding a word or opening a day saves it too. If room is short, medals are saved
-  before shares. A full browser may still take a move that needs less room than the medal does.
+  before shares. But a browser with no room for a medal may still take a move that needs less, such
+  as a shorter word in place of a longer one, and a reload can then lose that medal.
 - Tabs follow each other's moves. One that slept through some catches up at its next move, which
   then has to be made again. Browsers have no lock on this storage, so if two tabs save within a few
   milliseconds, the later one's shares or words stand.
@@ -63,6 +66,10 @@ Gleaning:
 
 - You spell a word by touching the dial's letters or typing, in either case. Spaces at its ends are
   ignored, and trying nothing does nothing. Try and Enter never change a share.
+- Only A to Z count as letters. A key such as é doesn't begin a word, and a word that has one is
+  refused.
+- Enter tries a word, and Backspace rubs out, only while the focus is in the field. A finger on the
+  dial doesn't put it there.
 - A word that's in the basket or already found is picked up. Any other is refused if it isn't built
   in, or else if it has no stretch. Otherwise it's found and picked up, even if it suits no crop.
 - Each try empties the field, and its reply stays until the next one.
@@ -86,7 +93,8 @@ Gleaning:
   until the day is won. The dial and the farmers' pictures are smaller on a short phone, and
   spelling scrolls to them if need be. On a phone, so does any move that leaves the day unwon,
   even if that moves the button that was pressed, and so does touching a ribbon or opening a day
-  that's under way. Hint and Clue scroll to their notes. A phone is any window under 700 pixels wide.
+  that's under way. Hint and Clue scroll to their notes. A phone is any window that's under 700
+  pixels wide.
 - A saved word that can't be found on its day is left out. So is a saved share whose word hasn't
   been found, and finding the word doesn't bring that share back.
 
@@ -181,9 +189,12 @@ are checked at run time.
   every built-in word allows. It's proved that no board beats that score.
 - That a clue stays the same until a word is found.
 - Writing shares, found words and medals to the browser and reading them back, including those that
-  an earlier version saved, and saves that are partly damaged. That a saved move leaves no medal
-  unsaved, after storage was full or when it nearly is.
-- Undo, and two tabs at once, even if one has missed the other's moves.
+  an earlier version saved, and saves that are partly damaged. That playing on never loses a medal,
+  that a move saves those that were won with storage full, and that they come first if it nearly is.
+- Undo, and two tabs at once, even if one has missed the other's moves. That Undo's key reverses one
+  move, wherever the focus is, and that Undo, Redo and Clear stay under the pointer.
+- That the page's text can be read in high contrast, and that the chosen farmer and word stand out.
+  That's read from the screen's pixels, in Chromium's emulation of a light and a dark theme.
 - The layout on narrow screens, and that the hint, the clue, the dial, the word so far, Give and the
   medals are in sight when they're needed. No test brings up a phone's own keyboard.
 
@@ -194,8 +205,11 @@ are checked at run time.
 | rules/ | The rules, the solver and the season, with no vars or views |
 | generator/ | Makes a puzzle from a seed, out of the words in words.txt |
 | days.stet, today.stet | The days that can be played, their addresses, and which one is today |
-| game.stet, progress.stet, saves.stet | The state of a day's game, the medals, and reading saved lists |
+| game.stet, progress.stet, saves.stet | The state of a day's game, the medals, and saved lists |
 | app.stet, views/ | The page, with a style sheet beside each view |
+
+The scripts in test/ drive the built site in Chromium from node, for what a page test can't set up:
+forced colors, storage that's nearly full, and a scrollbar that takes up room.
 
 A date's puzzle depends on the generator and on words.txt, so changing either changes them all,
 and players lose the shares and words that they've saved. days.tests fails if that happens.

@@ -26,6 +26,7 @@ pub view Help(on.close) {
       <li>
         "Some crops need part of their water at night. That’s the dark half of the dial, from hour 18 through hour 5."
       </li>
+      <li>"Undo lasts until you leave the day or reload, even after Clear."</li>
     </ul>
     <h3>"Gleaning"</h3>
     <ul>

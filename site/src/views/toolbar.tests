@@ -44,6 +44,28 @@ test "Undo can't erase what another tab did" {
   expect shares(tab) == ["WATER 6 hours", "FIG 4 hours"] and tab.is_disabled("Undo")
 }
 
+test "Undo lasts until the day is left or reloaded, even after Clear, as How to play says" {
+  tab = open_tab("/?day=1")
+  tab.click("How to play")
+  expect tab.is_visible("Undo lasts until you leave the day or reload, even after Clear.")
+  tab.click("Close")
+  give(tab, "WATER", "6 to 11")
+  tab.click("Clear")
+  expect tab.is_enabled("Undo")
+  if each(true, false) {
+    tab.reload()
+  } else {
+    tab.click("Almanac")
+    tab.click(css(".day small", text: "Day 2"))
+
+    // The key mustn't reach the day that was left.
+    tab.press("ctrl+z")
+    tab.back()
+  }
+
+  expect shares(tab) == nothing and tab.is_disabled("Undo")
+}
+
 test "Escape puts the word down" {
   tab = open_tab("/")
   pick(tab, "FIG")
