@@ -1,5 +1,5 @@
 import test_tabs { BrowserTab, css, open_blank_tab, open_tab }
-import ./player { give, shares, touch_and_give }
+import ./player { find, give, shares, touch_and_give }
 
 with test_tabs
 
@@ -152,6 +152,17 @@ test "medals that were won while storage was full are saved with the next move, 
   give(tab, "GROUND", "14 to 20")
   tab.reload()
   expect medals_won(tab) == ["Day 1: watered", "Day 2: watered", "Day 1: gleaner"]
+}
+
+test "finding a word or opening a day saves them too" {
+  tab = open_tab("/?day=1")
+  tab.set_storage_full(true)
+  touch_and_give(tab, [12, 14, 15, 16])
+  touch_and_give(tab, [8, 9, 10])
+  tab.set_storage_full(false)
+  if each(true, false) { find(tab, "bed") } else { tab.click("Next day") }
+  tab.reload()
+  expect medals_won(tab) == ["Day 1: watered", "Day 1: gleaner"]
 }
 
 // What else happens to the browser's storage before the next move.

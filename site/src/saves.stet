@@ -15,9 +15,9 @@ pub fn stored<T: Owned>(key: Str, read: fn(Str) -> T?) -> T? { read(try Storage.
 // Saves the new entries, along with all that this tab shows and all that other tabs have saved.
 pub fn add_texts(list: storage.slot<List<Text>>, key: Str, take added: List<Text>) {
   before = stored(key, read_texts) else []
-  var after = copy before
+  var after = copy before, listed = Set.of(before)
   for text in list.value + added {
-    if not after.has(text) { after.push(text) }
+    if listed.add(text) { after.push(text) }
   }
 
   if after != before or list.has_failed { list.set(after) } else { list.read_again() }
