@@ -1,5 +1,5 @@
 import test_tabs { BrowserTab, css, open_blank_tab, open_tab, role }
-import ./player { give, offers, pick, pool, shares }
+import ./player { give, offers, open_touch_screen, pick, pool, shares }
 
 with test_tabs
 
@@ -49,9 +49,7 @@ test "the fullest day fits a phone, a tablet and a laptop" {
 }
 
 test "a day can be played with a finger" {
-  tab = open_blank_tab()
-  tab.add_touch_screen()
-  tab.visit("/")
+  tab = open_touch_screen("/", 1280, 800)
   tab.tap(role(:button, "WATER"))
   tab.tap(css(".offer"))
   expect shares(tab) == ["WATER 6 hours", "No water yet"] and pool(tab) == "18 spare"

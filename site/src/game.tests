@@ -1,5 +1,7 @@
 import test_tabs { css, open_tab }
-import ./player { chosen_farmer, give, offers, pick, pool, shares, verdicts }
+import ./player {
+  chosen_farmer, give, no_shares, offers, pick, pool, shares, verdicts, words_given,
+}
 
 with test_tabs
 
@@ -73,7 +75,7 @@ test "a save that gives an hour to two farmers loses the second share" {
 
   tab.store(:local, "shares/day-1", "not a save")
   tab.reload()
-  expect shares(tab) == ["No water yet", "No water yet"]
+  expect shares(tab) == no_shares
 }
 
 test "a saved share that can't be read doesn't cost the others" {
@@ -152,7 +154,7 @@ test "no move changes a save that its tab hasn't seen, and nor does an Undo afte
   }
 
   expect tab.stored(:local, "shares/day-1") == unseen
-  expect tab.texts(css(".share b")).join(" ") == words
+  expect words_given(tab) == words
   expect tab.is_disabled("Undo") and tab.is_disabled("Redo")
 }
 

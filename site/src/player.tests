@@ -1,5 +1,15 @@
 // What a player does and sees, for the page tests.
-import test_tabs { BrowserTab, css, role }
+import test_tabs { BrowserTab, css, open_blank_tab, role }
+
+pub fn open_touch_screen(address: Str, width: Int, height: Int) -> BrowserTab {
+  tab = open_blank_tab()
+  tab.add_touch_screen()
+  tab.resize(width, height)
+  tab.visit(address)
+  tab
+}
+
+pub fn open_phone(address: Str) -> BrowserTab { open_touch_screen(address, 390, 664) }
 
 pub fn pick(tab: BrowserTab, word: Str) { tab.click(role(:button, word)) }
 
@@ -12,6 +22,11 @@ pub fn give(tab: BrowserTab, word: Str, ends: Str) {
 pub fn offers(tab: BrowserTab) -> List<Text> { tab.texts(css(".offer")) }
 pub fn shares(tab: BrowserTab) -> List<Text> { tab.texts(css(".farmer .share, .farmer .waiting")) }
 pub fn verdicts(tab: BrowserTab) -> List<Text> { tab.texts(css(".farmer .verdict")) }
+
+// What `shares` gives on day 1 while nobody has one.
+pub const no_shares: List<Text> = ["No water yet", "No water yet"]
+
+pub fn words_given(tab: BrowserTab) -> Text { tab.texts(css(".share b")).join(" ") }
 
 pub fn chosen_farmer(tab: BrowserTab) -> Text {
   tab.texts(css(".farmer.chosen strong")).join(" and ")
@@ -37,6 +52,21 @@ pub fn offered_ends(tab: BrowserTab) -> List<Text> { tab.texts(css(".offer .ends
 pub fn reply(tab: BrowserTab) -> Text { tab.texts(css(".reply")).join("") }
 pub fn targets(tab: BrowserTab) -> List<Text> { tab.texts(css(".targets b")) }
 
+// The medals that the board earns as it stands.
+pub fn harvest_titles(tab: BrowserTab) -> List<Text> { tab.texts(css(".harvest h2")) }
+
+// Each day that has a medal in the almanac, as in "Day 1: finest".
+pub fn medals_won(tab: BrowserTab) -> List<Text> {
+  tab.click("Almanac")
+  var won = List<Text>()
+  for medal in ["watered", "finest", "gleaner"] {
+    won += tab.texts(css(".day:has(.{medal}) small")).map(day => "{day}: {medal}")
+  }
+
+  tab.click("Close")
+  won
+}
+
 // Finds a word, and gives one of its stretches to this farmer.
 pub fn glean_for(tab: BrowserTab, farmer: Str, word: Str, ends: Str) {
   tab.click(farmer)
@@ -56,4 +86,9 @@ pub fn marks(tab: BrowserTab) -> Text { tab.texts(css(".tile.touched .numeral"))
 pub fn touch_and_give(tab: BrowserTab, hours: [Int]) {
   touch(tab, hours)
   tab.click("Give")
+}
+
+pub fn tap_and_give(tab: BrowserTab, hours: [Int]) {
+  for number in hours { tab.tap(hour(number)) }
+  tab.tap("Give")
 }

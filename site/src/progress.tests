@@ -1,19 +1,7 @@
-import test_tabs { BrowserTab, css, open_blank_tab, open_tab }
-import ./player { find, give, shares, touch_and_give }
+import test_tabs { css, open_blank_tab, open_tab }
+import ./player { find, give, medals_won, shares, touch_and_give, words_given }
 
 with test_tabs
-
-// Each day that has a medal in the almanac, as in "Day 1: finest".
-fn medals_won(tab: BrowserTab) -> List<Text> {
-  tab.click("Almanac")
-  var won = List<Text>()
-  for medal in ["watered", "finest", "gleaner"] {
-    won += tab.texts(css(".day:has(.{medal}) small")).map(day => "{day}: {medal}")
-  }
-
-  tab.click("Close")
-  won
-}
 
 test "each date has its own shares and its own medal" {
   tab = open_tab("/?date=2027-03-01")
@@ -28,10 +16,10 @@ test "each date has its own shares and its own medal" {
   expect shares(tab)[..2] == ["SKY 3 hours", "No water yet"]
 
   tab.visit("/?date=2027-03-01")
-  expect tab.texts(css(".share b")) == ["FEN", "MUG", "CANAL", "WORM"]
+  expect words_given(tab) == "FEN MUG CANAL WORM"
   tab.click("Clear")
   tab.visit("/?date=2027-02-28")
-  expect tab.texts(css(".share b")) == ["SKY"] and medals_won(tab) == ["Mar 1, 2027: watered"]
+  expect words_given(tab) == "SKY" and medals_won(tab) == ["Mar 1, 2027: watered"]
 }
 
 // Players' browsers hold text like this, so the keys and the format can't change.
@@ -99,7 +87,7 @@ test "whichever share and medal are damaged, and however, all the rest come back
   tab.store(:local, "medals", "\{{entries.join(",")}}")
   tab.store(:local, "shares/day-2", "[{saved_shares.join(",")}]")
   tab.visit("/?day=2")
-  expect tab.texts(css(".share b")) == words and shares(tab)[at] == "No water yet"
+  expect words_given(tab) == words.join(" ") and shares(tab)[at] == "No water yet"
   expect medals_won(tab) == won
 }
 

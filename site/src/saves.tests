@@ -1,7 +1,7 @@
 import json
 import test_tabs { css, open_blank_tab, open_tab }
 import ./generator/lexicon { lexicon }
-import ./player { find, found_words, give, reply, shares }
+import ./player { find, found_words, give, no_shares, reply, shares }
 
 with test_tabs
 
@@ -13,7 +13,7 @@ test "each day keeps its own found words, through Clear, Undo and a reload" {
   find(tab, "sing")
   find(tab, "ate")
   tab.click("Undo")
-  expect shares(tab) == ["No water yet", "No water yet"] and found_words(tab) == ["ATE", "SING"]
+  expect shares(tab) == no_shares and found_words(tab) == ["ATE", "SING"]
   give(tab, "SING", "12 to 16")
   tab.click("Clear")
   expect found_words(tab) == ["ATE", "SING"]
@@ -57,11 +57,11 @@ test "a saved share of an unfound word is left out, and finding the word doesn't
   tab = open_blank_tab()
   tab.store(:local, "shares/day-1", sing_for_amina)
   tab.visit("/?day=1")
-  expect shares(tab) == ["No water yet", "No water yet"] and found_words(tab) == []
+  expect shares(tab) == no_shares and found_words(tab) == []
   find(tab, "sing")
-  expect shares(tab) == ["No water yet", "No water yet"]
+  expect shares(tab) == no_shares
   tab.reload()
-  expect shares(tab) == ["No water yet", "No water yet"] and found_words(tab) == ["SING"]
+  expect shares(tab) == no_shares and found_words(tab) == ["SING"]
 }
 
 test "a saved word that's damaged, or can't be found, doesn't cost the others" {

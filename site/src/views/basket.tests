@@ -1,9 +1,7 @@
-import test_tabs { BrowserTab, css, open_tab }
-import ../player { chosen_farmer, give, is_on_screen, offers, pick, pool }
+import test_tabs { css, open_tab }
+import ../player { chosen_farmer, give, is_on_screen, offered_ends, offers, pick, pool }
 
 with test_tabs
-
-fn listed_ends(tab: BrowserTab) -> List<Text> { tab.texts(css(".offer .ends")) }
 
 // This dial has E on hours 1, 9, 10 and 23, R on 2, 16 and 19, and A on 3, 11 and 20.
 const era_ends: List<Text> = [
@@ -14,7 +12,7 @@ const era_ends: List<Text> = [
 test "a word that fits ten ways has all ten in the list, shortest first, and on the dial" {
   tab = open_tab("/?date=2027-03-30")
   pick(tab, "ERA")
-  expect tab.is_visible("ERA fits 10 ways") and listed_ends(tab) == era_ends
+  expect tab.is_visible("ERA fits 10 ways") and offered_ends(tab) == era_ends
   expect offers(tab).last() == "23 to 20 22 hours, 10 at night Flooded: 13 hours over"
   expect tab.texts(css(".ribbon text")).join("") == "ERA".repeat(10)
 
@@ -52,7 +50,7 @@ test "a word that fits 56 ways has them all listed, and a ribbon of some width f
     }
   }
 
-  expect expected.size == 56 and listed_ends(tab).sorted() == expected.sorted()
+  expect expected.size == 56 and offered_ends(tab).sorted() == expected.sorted()
   expect tab.count(css(".ribbon")) == 56
 
   // A browser ignores a negative size, and draws with its default.
@@ -78,7 +76,7 @@ test "a stretch that would suit the crop isn't marked as suiting if it's taken" 
   tab.click("Amina")
   give(tab, "WATER", "6 to 11")
   pick(tab, "HAT")
-  expect listed_ends(tab) == ["7 to 9"] and tab.count(css(".offer.suits")) == 0
+  expect offered_ends(tab) == ["7 to 9"] and tab.count(css(".offer.suits")) == 0
 }
 
 test "a word that's been given isn't carried over to another farmer" {

@@ -2,13 +2,11 @@
 import random
 import test_tabs { css, open_blank_tab, open_tab }
 import ../player {
-  chosen_farmer, find, found_words, give, marks, offered_ends, offers, reply, shares, touch,
-  touch_and_give, verdicts,
+  chosen_farmer, find, found_words, give, harvest_titles, marks, medals_won, no_shares,
+  offered_ends, offers, reply, shares, touch, touch_and_give, verdicts,
 }
 
 with test_tabs
-
-const nothing: List<Text> = ["No water yet", "No water yet"]
 
 test "Give finds a word and gives the touched hours, and one Undo takes back just the share" {
   tab = open_tab("/?day=1")
@@ -21,12 +19,11 @@ test "Give finds a word and gives the touched hours, and one Undo takes back jus
 
   touch_and_give(tab, [8, 9, 10])
   expect reply(tab) == "Bashir has ATE, from 8 to 10."
-  expect tab.texts(css(".harvest h2")) == ["Every plot watered", "The gleaner’s harvest"]
+  expect harvest_titles(tab) == ["Every plot watered", "The gleaner’s harvest"]
   if each(true, false) { tab.click("Undo") } else { tab.press("ctrl+z") }
   expect shares(tab) == ["SING 5 hours", "No water yet"] and found_words(tab) == ["ATE", "SING"]
   expect reply(tab) == ""
-  tab.click("Almanac")
-  expect tab.count(css(".day .watered")) == 1 and tab.count(css(".day .gleaner")) == 1
+  expect medals_won(tab) == ["Day 1: watered", "Day 1: gleaner"]
 }
 
 test "Give replaces the chosen farmer's share, even if that floods the plot" {
@@ -66,7 +63,7 @@ test "a word that Try refuses gets the same reply from Give" {
   tab = open_tab("/?day=1")
   expect tab.is_disabled("Give")
   touch_and_give(tab, hours)
-  expect reply(tab) == expected and shares(tab) == nothing and tab.is_disabled("Undo")
+  expect reply(tab) == expected and shares(tab) == no_shares and tab.is_disabled("Undo")
   expect tab.is_disabled("Give") and marks(tab) == ""
 }
 
@@ -80,7 +77,7 @@ test "a typed letter disables Give, and Try and Enter give nothing" {
   expect tab.is_enabled("Give")
   if each(true, false) { tab.press("enter") } else { tab.click("Try") }
   expect found_words(tab) == ["SING"] and offered_ends(tab) == ["12 to 16"]
-  expect shares(tab) == nothing
+  expect shares(tab) == no_shares
 }
 
 test "spaces at a word's ends don't disable Give, but they aren't a word" {
@@ -102,7 +99,7 @@ test "only the first and last hours count, and the word has to fit between them"
   tab.click("Undo")
   touch_and_give(tab, [22, 20, 2])
   expect reply(tab) == "You found DEN, but it doesn’t fit from 22 to 2."
-  expect shares(tab) == nothing and chosen_farmer(tab) == "Amina" and tab.is_disabled("Undo")
+  expect shares(tab) == no_shares and chosen_farmer(tab) == "Amina" and tab.is_disabled("Undo")
 }
 
 test "Give doesn't take another farmer's hours, and says so while they're in the way" {

@@ -1,30 +1,26 @@
-import test_tabs { BrowserTab, css, open_blank_tab, open_tab, wait }
+import test_tabs { BrowserTab, css, open_tab, wait }
 import time
 import ../days { Day, season_days }
-import ../player { find, found_words, give, glean_for, is_on_screen, targets, touch_and_give }
+import ../player {
+  find, found_words, give, glean_for, harvest_titles, is_on_screen, medals_won, open_phone,
+  open_touch_screen, targets, touch_and_give,
+}
 import ../rules/solver { letters_in, solutions }
 
 with test_tabs
 
 fn harvest(tab: BrowserTab) -> List<Text> { tab.texts(css(".harvest h2, .harvest p")) }
 
-fn medals_in_almanac(tab: BrowserTab) -> (Int, Int) {
-  tab.click("Almanac")
-  counts = (tab.count(css(".day .watered")), tab.count(css(".day .finest")))
-  tab.click("Close")
-  counts
-}
-
 test "watering every plot wins a medal, and the most letters win a better one, which is kept" {
   tab = open_tab("/")
   give(tab, "RING", "11 to 16")
-  expect harvest(tab) == [] and medals_in_almanac(tab) == (0, 0)
+  expect harvest(tab) == [] and medals_won(tab) == []
   give(tab, "HAT", "7 to 9")
   expect harvest(tab) == [
     "Every plot watered",
     "Your words have 7 letters. The finest harvest has 8. Can you find it?",
   ]
-  expect medals_in_almanac(tab) == (1, 0)
+  expect medals_won(tab) == ["Day 1: watered"]
 
   tab.click("Take back Bashir’s word")
   tab.click("Amina")
@@ -37,7 +33,7 @@ test "watering every plot wins a medal, and the most letters win a better one, w
   tab.click("Bashir")
   give(tab, "HAT", "7 to 9")
   give(tab, "RING", "11 to 16")
-  expect harvest(tab)[0] == "Every plot watered" and medals_in_almanac(tab) == (0, 1)
+  expect harvest(tab)[0] == "Every plot watered" and medals_won(tab) == ["Day 1: finest"]
 }
 
 test "the finest harvest isn't called unbeatable if a word that's still unfound would beat it" {
@@ -55,7 +51,7 @@ test "a word for everyone wins nothing while a plot is flooded" {
   tab = open_tab("/")
   give(tab, "MOON", "18 to 2")
   give(tab, "FIG", "13 to 16")
-  expect harvest(tab) == [] and medals_in_almanac(tab) == (0, 0)
+  expect harvest(tab) == [] and medals_won(tab) == []
 }
 
 test "the page opens at the first day that isn't watered, but a reload stays where it was" {
@@ -84,7 +80,8 @@ test "the whole season can be played through, and leads to the daily spring" {
     tab.click(if day == :season(12) { "Play the daily spring" } else { "Next day" })
   }
 
-  expect tab.has_text(css("hgroup h2"), "The daily spring") and medals_in_almanac(tab) == (0, 12)
+  expect tab.has_text(css("hgroup h2"), "The daily spring")
+  expect medals_won(tab) == List.filled_by(12, i => "Day {i + 1}: finest")
   expect open_tab("/").address() == tab.address()
 }
 
@@ -95,15 +92,6 @@ test "a daily puzzle leads to the one before" {
   expect tab.address() == "/?date=2026-12-31"
 }
 
-fn titles(tab: BrowserTab) -> List<Text> { tab.texts(css(".harvest h2")) }
-
-fn gleaned_in_almanac(tab: BrowserTab) -> List<Text> {
-  tab.click("Almanac")
-  days = tab.texts(css(".day:has(.gleaner) small"))
-  tab.click("Close")
-  days
-}
-
 test "the gleaner's harvest is kept beside the day's other medal" {
   tab = open_tab("/?day=1")
   expect targets(tab) == ["0 letters of 8", "0 found words of 2"]
@@ -111,15 +99,15 @@ test "the gleaner's harvest is kept beside the day's other medal" {
   expect targets(tab) == ["4 letters of 8", "1 found word of 2"]
   glean_for(tab, "Bashir", "ATE", "8 to 10")
   expect targets(tab) == ["7 letters of 8", "2 found words of 2"]
-  expect titles(tab) == ["Every plot watered", "The gleaner’s harvest"]
+  expect harvest_titles(tab) == ["Every plot watered", "The gleaner’s harvest"]
 
   tab.click("Clear")
   give(tab, "WATER", "6 to 11")
   give(tab, "FIG", "13 to 16")
-  expect titles(tab) == ["The finest harvest"]
+  expect harvest_titles(tab) == ["The finest harvest"]
   tab.reload()
   expect found_words(tab) == ["ATE", "SING"]
-  expect medals_in_almanac(tab) == (0, 1) and gleaned_in_almanac(tab) == ["Day 1"]
+  expect medals_won(tab) == ["Day 1: finest", "Day 1: gleaner"]
 }
 
 test "enough found words win nothing until every plot thrives" {
@@ -127,7 +115,7 @@ test "enough found words win nothing until every plot thrives" {
   glean_for(tab, "Amina", "ATE", "8 to 10")
   glean_for(tab, "Bashir", "SING", "12 to 16")
   expect targets(tab)[1] == "2 found words of 2"
-  expect titles(tab) == [] and gleaned_in_almanac(tab) == []
+  expect harvest_titles(tab) == [] and medals_won(tab) == []
 }
 
 test "a found word can beat the finest harvest's target, which stays where it was" {
@@ -143,7 +131,7 @@ test "a found word can beat the finest harvest's target, which stays where it wa
   expect targets(tab) == ["15 letters against a target of 14", "1 found word of 3"]
   expect harvest(tab)
     == ["The finest harvest", "Your words have 15 letters. No way of watering everyone has more."]
-  expect gleaned_in_almanac(tab) == []
+  expect medals_won(tab) == ["Day 5: finest"]
 }
 
 test "finding a better word doesn't take the finest harvest from the basket's best" {
@@ -160,7 +148,11 @@ test "a day on which no won board can use a found word has no gleaner's harvest,
   expect found_words(tab) == ["TEA"] and tab.is_visible("1 of 7 useful words found")
   tab.press("escape")
   play_finest(tab, :dated(time.Date { year: 2027, month: 3, day: 14 }))
-  expect titles(tab) == ["The finest harvest"] and gleaned_in_almanac(tab) == []
+  expect harvest_titles(tab) == ["The finest harvest"]
+
+  // The test's clock is at March 1, so the almanac doesn't list this day.
+  expect tab.stored(:local, "medals") == `{"2027-03-14":"finest"}`
+  expect tab.stored(:local, "gleaned") is none
 }
 
 test "a gleaner's harvest doesn't erase another tab's, and is awarded again if its save was lost" {
@@ -168,11 +160,11 @@ test "a gleaner's harvest doesn't erase another tab's, and is awarded again if i
   tab.store(:local, "gleaned", `["day-3",7]`, is_heard: false)
   glean_for(tab, "Amina", "SING", "12 to 16")
   glean_for(tab, "Bashir", "ATE", "8 to 10")
-  expect gleaned_in_almanac(tab) == ["Day 1", "Day 3"]
+  expect medals_won(tab) == ["Day 1: watered", "Day 1: gleaner", "Day 3: gleaner"]
 
   tab.store(:local, "gleaned", none, is_heard: false)
   tab.reload()
-  expect gleaned_in_almanac(tab) == ["Day 1"]
+  expect medals_won(tab) == ["Day 1: watered", "Day 1: gleaner"]
 }
 
 fn is_harvest_in_sight(tab: BrowserTab, height: Int) -> Bool {
@@ -184,10 +176,7 @@ fn is_harvest_in_sight(tab: BrowserTab, height: Int) -> Bool {
 test "a winning Give brings both medals and Next day into sight, on any screen" {
   set_time_limit(120s)
   (width, height) = each((1366, 650), (390, 664), (320, 568), (700, 280), (700, 441))
-  tab = open_blank_tab()
-  tab.add_touch_screen()
-  tab.resize(width, height)
-  tab.visit("/?day=1")
+  tab = open_touch_screen("/?day=1", width, height)
   touch_and_give(tab, [12, 14, 15, 16])
   touch_and_give(tab, [8, 9, 10])
   wait(1s)
@@ -198,10 +187,7 @@ type Win = offer | ribbon | redo | undo
 
 test "any other winning move does too, but opening a won day stays at the top" {
   set_time_limit(120s)
-  tab = open_blank_tab()
-  tab.add_touch_screen()
-  tab.resize(390, 664)
-  tab.visit("/?day=1")
+  tab = open_phone("/?day=1")
   touch_and_give(tab, [12, 14, 15, 16])
   find(tab, "ate")
   win = each(Win.all)

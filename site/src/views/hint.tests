@@ -1,5 +1,5 @@
 import test_tabs { BrowserTab, css, open_tab }
-import ../player { chosen_farmer, find, give, is_on_screen, offers, targets }
+import ../player { chosen_farmer, find, give, harvest_titles, is_on_screen, offers, targets }
 
 with test_tabs
 
@@ -145,7 +145,7 @@ test "a clue gives an hour and a length, and never the word" {
   give(tab, "GAIN", "10 to 17")
   give(tab, "ECHO", "18 to 22")
   expect targets(tab) == ["14 letters of 16", "1 found word of 1"]
-  expect tab.texts(css(".harvest h2")) == ["Every plot watered", "The gleaner’s harvest"]
+  expect harvest_titles(tab) == ["Every plot watered", "The gleaner’s harvest"]
 }
 
 test "a clue stays the same until a word is found, and the next has to be asked for" {

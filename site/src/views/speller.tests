@@ -1,7 +1,7 @@
-import test_tabs { BrowserTab, css, open_blank_tab, open_tab }
+import test_tabs { BrowserTab, css, open_tab }
 import ../player {
-  chosen_farmer, find, found_words, give, hour, is_on_screen, marks, offered_ends, offers, pick,
-  reply, shares, touch, verdicts,
+  chosen_farmer, find, found_words, give, hour, is_on_screen, marks, no_shares, offered_ends,
+  offers, open_phone, open_touch_screen, pick, reply, shares, tap_and_give, touch, verdicts,
 }
 
 with test_tabs
@@ -35,7 +35,7 @@ test "a typed word is found, picked up or refused, and the useful ones are count
   expect offers(tab) == ["11 to 9 23 hours, 12 at night Flooded: 17 hours over"]
   expect tab.is_visible("1 of 7 useful words found") and found_words(tab) == ["RAT", "SING"]
   expect tab.texts(css("#words .word")) == ["FIG", "HAT", "MOON", "RING", "WATER", "WATERMELON"]
-  expect shares(tab) == ["No water yet", "No water yet"] and tab.is_disabled("Undo")
+  expect shares(tab) == no_shares and tab.is_disabled("Undo")
 }
 
 test "trying nothing does nothing" {
@@ -83,7 +83,7 @@ test "a word can be spelled on the dial, and is offered every stretch, whichever
   tab.press("enter")
   expect found_words(tab) == ["FIN"] and tab.value("Your word") == ""
   expect offered_ends(tab) == ["13 to 15", "4 to 15", "13 to 2", "4 to 2"]
-  expect shares(tab) == ["No water yet", "No water yet"]
+  expect shares(tab) == no_shares
 }
 
 test "a touched hour is marked until its letter is rubbed out, or the field empties" {
@@ -139,9 +139,7 @@ test "Enter can be pressed twice on the button that rubs out" {
 }
 
 test "a word that's begun with a finger can be finished with keys" {
-  tab = open_blank_tab()
-  tab.add_touch_screen()
-  tab.visit("/?day=1")
+  tab = open_touch_screen("/?day=1", 1280, 800)
   tab.tap(hour(6))
   expect not tab.is_focused("Your word")
   press_each(tab, "heel")
@@ -203,14 +201,6 @@ fn is_all_in_sight(tab: BrowserTab) -> Bool {
   [css(".dial"), css("#spelling"), "Give", css(".reply")].all(part => is_on_screen(tab, part, 664))
 }
 
-fn open_phone(address: Str) -> BrowserTab {
-  tab = open_blank_tab()
-  tab.add_touch_screen()
-  tab.resize(390, 664)
-  tab.visit(address)
-  tab
-}
-
 test "on a phone, the dial, the word and the reply are in sight together, wherever the page was" {
   set_time_limit(120s)
   tab = open_phone(each("/?day=2", "/?day=10"))
@@ -264,11 +254,6 @@ test "on a phone, Give and the reply stay in sight when a ribbon or a save makes
   tab.visit("/?day=1")
   tab.visit("/?day=12")
   expect is_all_in_sight(tab)
-}
-
-fn tap_and_give(tab: BrowserTab, hours: [Int]) {
-  for number in hours { tab.tap(hour(number)) }
-  tab.tap("Give")
 }
 
 test "on a phone, Undo and Clear after a win bring the dial back, and Redo the medals" {

@@ -1,12 +1,10 @@
 import test_tabs { BrowserTab, css, open_tab }
 import ../player {
-  chosen_farmer, find, found_words, give, is_on_screen, offers, pick, reply, shares, touch,
-  touch_and_give,
+  chosen_farmer, find, found_words, give, is_on_screen, no_shares, offers, pick, reply, shares,
+  touch, touch_and_give, words_given,
 }
 
 with test_tabs
-
-const nothing: List<Text> = ["No water yet", "No water yet"]
 
 test "Undo and Redo step through gifts and Clear, and what they leave is saved" {
   tab = open_tab("/")
@@ -14,13 +12,13 @@ test "Undo and Redo step through gifts and Clear, and what they leave is saved" 
   give(tab, "WATER", "6 to 11")
   give(tab, "FIG", "13 to 16")
   tab.click("Clear")
-  expect shares(tab) == nothing and chosen_farmer(tab) == "Amina"
+  expect shares(tab) == no_shares and chosen_farmer(tab) == "Amina"
 
   tab.click("Undo")
   expect shares(tab) == ["WATER 6 hours", "FIG 4 hours"]
   tab.press("ctrl+z")
   tab.press("ctrl+z")
-  expect shares(tab) == nothing and tab.is_disabled("Undo")
+  expect shares(tab) == no_shares and tab.is_disabled("Undo")
   tab.click("Redo")
   expect chosen_farmer(tab) == "Bashir"
   tab.reload()
@@ -32,7 +30,7 @@ test "giving a farmer the share they already have isn't a step" {
   give(tab, "WATER", "6 to 11")
   give(tab, "WATER", "6 to 11")
   tab.click("Undo")
-  expect shares(tab) == nothing
+  expect shares(tab) == no_shares
 }
 
 test "Undo can't erase what another tab did" {
@@ -63,7 +61,7 @@ test "Undo lasts until the day is left or reloaded, even after Clear, as How to 
     tab.back()
   }
 
-  expect shares(tab) == nothing and tab.is_disabled("Undo")
+  expect shares(tab) == no_shares and tab.is_disabled("Undo")
 }
 
 test "Escape puts the word down" {
@@ -78,7 +76,7 @@ test "Redo has a key too" {
   tab = open_tab("/")
   give(tab, "WATER", "6 to 11")
   tab.press("ctrl+z")
-  expect shares(tab) == nothing
+  expect shares(tab) == no_shares
   tab.press("ctrl+shift+z")
   expect shares(tab) == ["WATER 6 hours", "No water yet"]
 }
@@ -110,7 +108,7 @@ test "after a win, two clicks at one point undo two moves, on a laptop and a tab
   tab.hover("Undo")
   for _ in 0..2 { click_in_place(tab) }
   expect words_given(tab) == left and tab.value("Your word") == ""
-  expect shares(tab)[gifts.size - 2..].list() == nothing
+  expect shares(tab)[gifts.size - 2..].list() == no_shares
 }
 
 fn expect_to_stay_put(tab: BrowserTab, button: Str) {
@@ -187,7 +185,7 @@ test "the keys for Undo and Redo work after a click on Try" {
   touch(tab, [8, 9, 10])
   tab.click("Try")
   tab.press("ctrl+z")
-  expect shares(tab) == nothing and tab.value("Your word") == ""
+  expect shares(tab) == no_shares and tab.value("Your word") == ""
   expect found_words(tab) == ["ATE", "SING"]
   tab.press("ctrl+shift+z")
   expect shares(tab) == ["SING 5 hours", "No water yet"]
@@ -206,7 +204,7 @@ test "Undo's key reverses a Give on a date's puzzle" {
   tab = open_tab("/?date=2027-01-09")
   tab.click("Omar")
   touch_and_give(tab, [10, 11, 12, 13])
-  expect reply(tab) == "Omar has MATE, from 10 to 13." and tab.texts(css(".share b")) == ["MATE"]
+  expect reply(tab) == "Omar has MATE, from 10 to 13." and words_given(tab) == "MATE"
   expect tab.texts(css(".farmer:has(.share) strong")) == ["Omar"]
   tab.press("ctrl+z")
   expect tab.count(css(".share")) == 0
@@ -217,8 +215,6 @@ const controls: List<Text> = [
   "Almanac", "Dalia", "Take back Dalia’s word", "Undo", "Hint", "Your word", "Try", "EASE",
   "Rub out the last letter", "Dismiss",
 ]
-
-fn words_given(tab: BrowserTab) -> Text { tab.texts(css(".share b")).join(" ") }
 
 // There are two moves to undo, and two to redo.
 fn open_midway() -> BrowserTab {
