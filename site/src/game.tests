@@ -2,6 +2,7 @@ import test_tabs { css, open_tab }
 import ./player {
   chosen_farmer, give, no_shares, offers, pick, pool, shares, verdicts, words_given,
 }
+import ./saved_text { saved_fig, saved_ring, saved_share, saved_water }
 
 with test_tabs
 
@@ -67,9 +68,7 @@ test "shares are still there after a reload, and each day has its own" {
 
 test "a save that gives an hour to two farmers loses the second share" {
   tab = open_tab("/?day=1")
-  water = `{"word":"WATER","stretch":{"first":6,"last":11}}`
-  ring = `{"word":"RING","stretch":{"first":11,"last":16}}`
-  tab.store(:local, "shares/day-1", "[{water},{ring},{ring}]")
+  tab.store(:local, "shares/day-1", "[{saved_water},{saved_ring},{saved_ring}]")
   tab.reload()
   expect shares(tab) == ["WATER 6 hours", "No water yet"]
 
@@ -80,9 +79,8 @@ test "a save that gives an hour to two farmers loses the second share" {
 
 test "a saved share that can't be read doesn't cost the others" {
   tab = open_tab("/?day=1")
-  water = `{"word":"WATER","stretch":{"first":6,"last":24}}`
-  fig = `{"word":"FIG","stretch":{"first":13,"last":16}}`
-  tab.store(:local, "shares/day-1", "[{water},{fig}]")
+  past_the_day = saved_share("WATER", 6, 24)
+  tab.store(:local, "shares/day-1", "[{past_the_day},{saved_fig}]")
   tab.reload()
   expect shares(tab) == ["No water yet", "FIG 4 hours"]
 }
@@ -100,8 +98,7 @@ test "two tabs can't give out the same hour" {
 test "when two tabs give out the same hour at once, the earlier move stands in both" {
   (tab, other) = (open_tab("/?day=1"), open_tab("/?day=1"))
   other.click("Bashir")
-  water = `[{"word":"WATER","stretch":{"first":6,"last":11}},null]`
-  other.store(:local, "shares/day-1", water, is_heard: false)
+  other.store(:local, "shares/day-1", "[{saved_water},null]", is_heard: false)
   expect shares(tab)[0] == "WATER 6 hours" and shares(other)[0] == "No water yet"
 
   give(other, "RING", "11 to 16")
@@ -113,8 +110,7 @@ test "when two tabs give out the same hour at once, the earlier move stands in b
 test "a tab that missed another's move doesn't erase it" {
   tab = open_tab("/?day=1")
   tab.click("Bashir")
-  water = `[{"word":"WATER","stretch":{"first":6,"last":11}},null]`
-  tab.store(:local, "shares/day-1", water, is_heard: false)
+  tab.store(:local, "shares/day-1", "[{saved_water},null]", is_heard: false)
   give(tab, "FIG", "13 to 16")
   expect shares(tab) == ["WATER 6 hours", "No water yet"]
 
@@ -134,12 +130,10 @@ test "no move changes a save that its tab hasn't seen, and nor does an Undo afte
   tab.click("Undo")
   pick(tab, "MOON")
 
-  water = `{"word":"WATER","stretch":{"first":6,"last":11}}`
-  fig = `{"word":"FIG","stretch":{"first":13,"last":16}}`
   (unseen, words) = each(
-    ("[{water},null]", "WATER"),
-    ("[null,{fig}]", "FIG"),
-    ("[{water},{fig}]", "WATER FIG"),
+    ("[{saved_water},null]", "WATER"),
+    ("[null,{saved_fig}]", "FIG"),
+    ("[{saved_water},{saved_fig}]", "WATER FIG"),
     ("[null,null]", ""),
   )
   tab.store(:local, "shares/day-1", unseen, is_heard: false)

@@ -1,5 +1,7 @@
 import test_tabs { css, open_blank_tab, open_tab }
 import ./player { find, give, medals_won, shares, touch_and_give, words_given }
+import ./saved_text { saved_fig, saved_hat, saved_ring, saved_share, saved_water }
+import ./spellings { ate, sing }
 
 with test_tabs
 
@@ -26,12 +28,8 @@ test "each date has its own shares and its own medal" {
 test "shares and medals that an earlier version saved are still read" {
   tab = open_blank_tab()
   tab.store(:local, "medals", `{"day-1":"finest","day-3":"watered","2027-02-28":"finest"}`)
-  tab.store(:local, "shares/day-1", `[null,{"word":"FIG","stretch":{"first":13,"last":16}}]`)
-  tab.store(
-    :local,
-    "shares/2027-03-01",
-    `[{"word":"FEN","stretch":{"first":19,"last":1}},null,null,null]`,
-  )
+  tab.store(:local, "shares/day-1", "[null,{saved_fig}]")
+  tab.store(:local, "shares/2027-03-01", "[{saved_share("FEN", 19, 1)},null,null,null]")
 
   tab.visit("/")
   expect tab.address() == "/?day=2"
@@ -67,16 +65,16 @@ test "a medal that can't be read doesn't cost the others" {
 test "whichever share and medal are damaged, and however, all the rest come back" {
   set_time_limit(120s)
   var saved_shares: List<Text> = [
-    `{"word":"MARCH","stretch":{"first":21,"last":2}}`,
-    `{"word":"EASE","stretch":{"first":5,"last":12}}`,
-    `{"word":"GROUND","stretch":{"first":14,"last":20}}`,
+    saved_share("MARCH", 21, 2),
+    saved_share("EASE", 5, 12),
+    saved_share("GROUND", 14, 20),
   ]
   var words: List<Text> = ["MARCH", "EASE", "GROUND"]
   var saved_medals = List.filled(3, Text(`"finest"`))
   var won: List<Text> = ["Day 1: finest", "Day 2: finest", "Day 3: finest"]
 
   at = each(0..3)
-  damage = each(`7`, `"gold"`, `{}`, `{"word":"E","stretch":{"first":5,"last":12}}`)
+  damage = each(`7`, `"gold"`, `{}`, saved_share("E", 5, 12))
   saved_shares[at] = damage
   saved_medals[at] = damage
   _ = words.remove(at)
@@ -103,13 +101,12 @@ test "a day that opens already won gets its medal" {
 }
 
 test "the almanac has the better of a day's saved medal and the one that its board shows" {
-  ring = `{"word":"RING","stretch":{"first":11,"last":16}}`
-  hat = `{"word":"HAT","stretch":{"first":7,"last":9}}`
-  water = `{"word":"WATER","stretch":{"first":6,"last":11}}`
-  fig = `{"word":"FIG","stretch":{"first":13,"last":16}}`
-
   // These are in order of merit. The first board has a word for everyone, but Amina's plot is dry.
-  boards: List<Text> = ["[{hat},{fig}]", "[{ring},{hat}]", "[{water},{fig}]"]
+  boards: List<Text> = [
+    "[{saved_hat},{saved_fig}]",
+    "[{saved_ring},{saved_hat}]",
+    "[{saved_water},{saved_fig}]",
+  ]
   saves: List<Text> = [`{}`, `{"day-1":"watered"}`, `{"day-1":"finest"}`]
   almanacs: List<List<Text>> = [[], ["Day 1: watered"], ["Day 1: finest"]]
 
@@ -126,8 +123,8 @@ test "the almanac has the better of a day's saved medal and the one that its boa
 test "medals that were won while storage was full are saved with the next move, on any day" {
   tab = open_tab("/?day=1")
   tab.set_storage_full(true)
-  touch_and_give(tab, [12, 14, 15, 16])
-  touch_and_give(tab, [8, 9, 10])
+  touch_and_give(tab, sing)
+  touch_and_give(tab, ate)
   tab.set_storage_full(false)
   tab.click("Next day")
   give(tab, "MARCH", "21 to 2")
@@ -145,8 +142,8 @@ test "medals that were won while storage was full are saved with the next move, 
 test "finding a word or opening a day saves them too" {
   tab = open_tab("/?day=1")
   tab.set_storage_full(true)
-  touch_and_give(tab, [12, 14, 15, 16])
-  touch_and_give(tab, [8, 9, 10])
+  touch_and_give(tab, sing)
+  touch_and_give(tab, ate)
   tab.set_storage_full(false)
   if each(true, false) { find(tab, "bed") } else { tab.click("Next day") }
   tab.reload()
@@ -166,8 +163,8 @@ test "once any move is saved, a reload loses no medal that the almanac showed" {
   give(tab, "WATER", "6 to 11")
   give(tab, "FIG", "13 to 16")
   for _ in 0..2 { tab.press("ctrl+z") }
-  touch_and_give(tab, [12, 14, 15, 16])
-  touch_and_give(tab, [8, 9, 10])
+  touch_and_give(tab, sing)
+  touch_and_give(tab, ate)
 
   // None of the moves below wins a day, which would award its medals anew.
   for _ in 0..2 { tab.press("ctrl+z") }

@@ -2,10 +2,9 @@ import json
 import test_tabs { css, open_blank_tab, open_tab }
 import ./generator/lexicon { lexicon }
 import ./player { find, found_words, give, no_shares, reply, shares }
+import ./saved_text { saved_sing }
 
 with test_tabs
-
-const sing_for_amina = `[{"word":"SING","stretch":{"first":12,"last":16}},null]`
 
 test "each day keeps its own found words, through Clear, Undo and a reload" {
   tab = open_tab("/?day=1")
@@ -40,7 +39,7 @@ test "a tab that slept through a find doesn't erase the share that uses the word
   tab = open_tab("/?day=1")
   tab.click("Bashir")
   tab.store(:local, "found/day-1", `["SING"]`, is_heard: false)
-  tab.store(:local, "shares/day-1", sing_for_amina, is_heard: each(true, false))
+  tab.store(:local, "shares/day-1", "[{saved_sing},null]", is_heard: each(true, false))
   if each(true, false) {
     find(tab, "sing")
     expect reply(tab) == "You’ve already found SING."
@@ -55,7 +54,7 @@ test "a tab that slept through a find doesn't erase the share that uses the word
 
 test "a saved share of an unfound word is left out, and finding the word doesn't bring it back" {
   tab = open_blank_tab()
-  tab.store(:local, "shares/day-1", sing_for_amina)
+  tab.store(:local, "shares/day-1", "[{saved_sing},null]")
   tab.visit("/?day=1")
   expect shares(tab) == no_shares and found_words(tab) == []
   find(tab, "sing")

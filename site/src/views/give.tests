@@ -1,23 +1,25 @@
-// Give, as the player meets it. On day 1 the dial reads LONDFUWHATERSFINGBMOEADY.
+// Give, as the player meets it.
 import random
 import test_tabs { css, open_blank_tab, open_tab }
 import ../player {
   chosen_farmer, find, found_words, give, harvest_titles, marks, medals_won, no_shares,
   offered_ends, offers, reply, shares, touch, touch_and_give, verdicts,
 }
+import ../saved_text { saved_sing, saved_water }
+import ../spellings { ate, den, fig, fin, fing, hat, long_fin, moon, sing, star, water }
 
 with test_tabs
 
 test "Give finds a word and gives the touched hours, and one Undo takes back just the share" {
   tab = open_tab("/?day=1")
-  touch(tab, [12, 14, 15, 16])
+  touch(tab, sing)
   expect marks(tab) == "12 14 15 16"
   tab.click("Give")
   expect reply(tab) == "Amina has SING, from 12 to 16."
   expect tab.is_visible("1 of 7 useful words found")
   expect tab.value("Your word") == "" and marks(tab) == "" and chosen_farmer(tab) == "Bashir"
 
-  touch_and_give(tab, [8, 9, 10])
+  touch_and_give(tab, ate)
   expect reply(tab) == "Bashir has ATE, from 8 to 10."
   expect harvest_titles(tab) == ["Every plot watered", "The gleaner’s harvest"]
   if each(true, false) { tab.click("Undo") } else { tab.press("ctrl+z") }
@@ -29,13 +31,13 @@ test "Give finds a word and gives the touched hours, and one Undo takes back jus
 test "Give replaces the chosen farmer's share, even if that floods the plot" {
   tab = open_tab("/?day=1")
   tab.click("Bashir")
-  touch(tab, [13, 14, 16])
+  touch(tab, fig)
   tab.click("Rub out the last letter")
-  touch_and_give(tab, [15])
+  touch_and_give(tab, fin[2..])
   expect reply(tab) == "Bashir has FIN, from 13 to 15." and verdicts(tab) == ["Just right"]
 
   tab.click("Bashir")
-  touch_and_give(tab, [4, 14, 15])
+  touch_and_give(tab, long_fin)
   expect reply(tab) == "Bashir has FIN, from 4 to 15."
   expect verdicts(tab) == ["Flooded: 8 hours over"]
   tab.click("Undo")
@@ -45,7 +47,7 @@ test "Give replaces the chosen farmer's share, even if that floods the plot" {
 
 test "Give passes midnight with a basket word, and is saved" {
   tab = open_tab("/?day=1")
-  touch_and_give(tab, [18, 19, 1, 2])
+  touch_and_give(tab, moon)
   expect reply(tab) == "Amina has MOON, from 18 to 2."
   for _ in 0..2 {
     expect shares(tab) == ["MOON 9 hours, 9 at night", "No water yet"]
@@ -56,9 +58,9 @@ test "Give passes midnight with a basket word, and is saved" {
 
 test "a word that Try refuses gets the same reply from Give" {
   (hours, expected) = each(
-    ([13, 14, 15, 16].list(), "FING isn’t in the village’s word list."),
-    ([12, 9, 8, 11].list(), "STAR doesn’t fit the dial."),
-    ([12].list(), "S isn’t in the village’s word list."),
+    (fing, "FING isn’t in the village’s word list."),
+    (star, "STAR doesn’t fit the dial."),
+    (sing[..1].list(), "S isn’t in the village’s word list."),
   )
   tab = open_tab("/?day=1")
   expect tab.is_disabled("Give")
@@ -69,11 +71,11 @@ test "a word that Try refuses gets the same reply from Give" {
 
 test "a typed letter disables Give, and Try and Enter give nothing" {
   tab = open_tab("/?day=1")
-  touch(tab, [12, 14, 15])
+  touch(tab, sing[..3])
   tab.press("g")
   expect tab.is_disabled("Give")
   tab.click("Rub out the last letter")
-  touch(tab, [16])
+  touch(tab, sing[3..])
   expect tab.is_enabled("Give")
   if each(true, false) { tab.press("enter") } else { tab.click("Try") }
   expect found_words(tab) == ["SING"] and offered_ends(tab) == ["12 to 16"]
@@ -84,7 +86,7 @@ test "spaces at a word's ends don't disable Give, but they aren't a word" {
   tab = open_tab("/?day=1")
   tab.type("Your word", " ")
   expect tab.is_disabled("Give")
-  touch(tab, [7, 8, 9])
+  touch(tab, hat)
   tab.press("space")
   tab.click("Give")
   expect reply(tab) == "Amina has HAT, from 7 to 9."
@@ -92,12 +94,13 @@ test "spaces at a word's ends don't disable Give, but they aren't a word" {
 
 test "only the first and last hours count, and the word has to fit between them" {
   tab = open_tab("/?day=1")
+
+  // This spells SING with the N at hour 2, which is outside its stretch.
   touch_and_give(tab, [12, 14, 2, 16])
   expect reply(tab) == "Amina has SING, from 12 to 16."
 
-  // No E lies between the D at 22 and the N at 2.
   tab.click("Undo")
-  touch_and_give(tab, [22, 20, 2])
+  touch_and_give(tab, den)
   expect reply(tab) == "You found DEN, but it doesn’t fit from 22 to 2."
   expect shares(tab) == no_shares and chosen_farmer(tab) == "Amina" and tab.is_disabled("Undo")
 }
@@ -107,9 +110,9 @@ test "Give doesn't take another farmer's hours, and says so while they're in the
   give(tab, "RING", "11 to 16")
   give(tab, "MOON", "18 to 2")
   tab.click("Bashir")
-  touch_and_give(tab, [13, 14, 15])
+  touch_and_give(tab, fin)
   expect reply(tab) == "You found FIN, but it runs into Amina’s hours."
-  touch_and_give(tab, [13, 14, 16])
+  touch_and_give(tab, fig)
   expect reply(tab) == "FIG runs into Amina’s hours."
     and offered_ends(tab) == ["13 to 16", "4 to 16"]
   expect shares(tab) == ["RING 6 hours", "MOON 9 hours, 9 at night"]
@@ -124,10 +127,10 @@ test "Give doesn't take another farmer's hours, and says so while they're in the
 test "Give doesn't move another farmer's word, or turn to them" {
   tab = open_tab("/?day=1")
   give(tab, "FIG", "4 to 16")
-  touch_and_give(tab, [13, 14, 16])
+  touch_and_give(tab, fig)
   expect reply(tab) == "Amina already has FIG." and offers(tab) == []
   expect shares(tab) == ["FIG 13 hours, 2 at night", "No water yet"]
-  touch_and_give(tab, [18, 19, 1, 2])
+  touch_and_give(tab, moon)
   expect shares(tab) == ["FIG 13 hours, 2 at night", "MOON 9 hours, 9 at night"]
   find(tab, "hat")
   expect reply(tab) == "HAT is in the basket."
@@ -137,28 +140,24 @@ test "Give in a tab that missed another's move catches up, and doesn't claim to 
   tab = open_blank_tab()
 
   // Finding a word whose share was left out of the save also makes the tab catch up.
-  left_out = `[{"word":"SING","stretch":{"first":12,"last":16}},null]`
-  if each(true, false) { tab.store(:local, "shares/day-1", left_out) }
+  if each(true, false) { tab.store(:local, "shares/day-1", "[{saved_sing},null]") }
   tab.visit("/?day=1")
-  water = `[{"word":"WATER","stretch":{"first":6,"last":11}},null]`
-  tab.store(:local, "shares/day-1", water, is_heard: false)
-  touch_and_give(tab, [12, 14, 15, 16])
+  unseen = "[{saved_water},null]"
+  tab.store(:local, "shares/day-1", unseen, is_heard: false)
+  touch_and_give(tab, sing)
   expect reply(tab) == "You found SING, but it wasn’t given, since another tab had played."
-  expect tab.stored(:local, "shares/day-1") == water and tab.is_disabled("Undo")
+  expect tab.stored(:local, "shares/day-1") == unseen and tab.is_disabled("Undo")
   expect shares(tab) == ["WATER 6 hours", "No water yet"] and offered_ends(tab) == ["12 to 16"]
 }
 
 test "Give works when nothing can be saved" {
   tab = open_tab("/?day=1")
   tab.set_storage_full(true)
-  touch_and_give(tab, [12, 14, 15, 16])
+  touch_and_give(tab, sing)
   expect shares(tab) == ["SING 5 hours", "No water yet"] and found_words(tab) == ["SING"]
 }
 
-const spellings: List<List<Int>> = [
-  [12, 14, 15, 16], [8, 9, 10], [13, 14, 15], [4, 14, 15], [13, 14, 16], [18, 19, 1, 2], [7, 8, 9],
-  [6, 8, 9, 10, 11], [22, 20, 2], [13, 14, 15, 16],
-]
+const words: List<List<Int>> = [sing, ate, fin, long_fin, fig, moon, hat, water, den, fing]
 
 test "in any play, Try changes no share, and Give just the chosen farmer's, until one Undo" {
   set_time_limit(120s)
@@ -167,7 +166,7 @@ test "in any play, Try changes no share, and Give just the chosen farmer's, unti
   for _ in 0..40 {
     chosen = rng.below(2)
     tab.click(["Amina", "Bashir"][chosen])
-    touch(tab, spellings[rng.below(spellings.size)])
+    touch(tab, words[rng.below(words.size)])
     before = shares(tab)
     button = ["Try", "Give", "Give"][rng.below(3)]
     tab.click(button)

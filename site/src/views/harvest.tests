@@ -6,6 +6,7 @@ import ../player {
   open_touch_screen, targets, touch_and_give,
 }
 import ../rules/solver { letters_in, solutions }
+import ../spellings { ate, sing }
 
 with test_tabs
 
@@ -177,8 +178,8 @@ test "a winning Give brings both medals and Next day into sight, on any screen" 
   set_time_limit(120s)
   (width, height) = each((1366, 650), (390, 664), (320, 568), (700, 280), (700, 441))
   tab = open_touch_screen("/?day=1", width, height)
-  touch_and_give(tab, [12, 14, 15, 16])
-  touch_and_give(tab, [8, 9, 10])
+  touch_and_give(tab, sing)
+  touch_and_give(tab, ate)
   wait(1s)
   expect is_harvest_in_sight(tab, height)
 }
@@ -188,7 +189,7 @@ type Win = offer | ribbon | redo | undo
 test "any other winning move does too, but opening a won day stays at the top" {
   set_time_limit(120s)
   tab = open_phone("/?day=1")
-  touch_and_give(tab, [12, 14, 15, 16])
+  touch_and_give(tab, sing)
   find(tab, "ate")
   win = each(Win.all)
   if win == :ribbon {
@@ -212,8 +213,8 @@ test "any other winning move does too, but opening a won day stays at the top" {
 test "the next day opens at the top, though the last was won further down" {
   tab = open_tab("/?day=1")
   tab.resize(390, 664)
-  touch_and_give(tab, [12, 14, 15, 16])
-  touch_and_give(tab, [8, 9, 10])
+  touch_and_give(tab, sing)
+  touch_and_give(tab, ate)
   tab.click("Next day")
   expect is_on_screen(tab, css("h1"), 664) and is_on_screen(tab, "Give", 664)
 }

@@ -3,6 +3,7 @@ import ../player {
   chosen_farmer, find, found_words, give, hour, is_on_screen, marks, no_shares, offered_ends,
   offers, open_phone, open_touch_screen, pick, reply, shares, tap_and_give, touch, verdicts,
 }
+import ../spellings { ate, fig, fox, glad, mat, mate, moon, sing }
 
 with test_tabs
 
@@ -75,7 +76,7 @@ test "a found word is played by the same rules as the basket's" {
 
 test "a word can be spelled on the dial, and is offered every stretch, whichever was touched" {
   tab = open_tab("/?day=1")
-  touch(tab, [13, 14, 16])
+  touch(tab, fig)
   expect tab.value("Your word") == "FIG"
   tab.click("Rub out the last letter")
   expect tab.value("Your word") == "FI"
@@ -103,7 +104,7 @@ test "a touched hour is marked until its letter is rubbed out, or the field empt
 
 test "an edit in the field leaves the other letters their hours" {
   tab = open_tab("/?day=1")
-  touch(tab, [18, 19, 1, 2])
+  touch(tab, moon)
   for key in ["left", "left", "backspace"] { tab.press(key) }
   expect tab.value("Your word") == "MON" and marks(tab) == "1 2 18"
   press_each(tab, "éO")
@@ -114,7 +115,7 @@ test "an edit in the field leaves the other letters their hours" {
 
 test "a letter that's typed or pasted over the same letter loses its hour" {
   tab = open_tab("/?day=1")
-  touch(tab, [12, 14, 15, 16])
+  touch(tab, sing)
   tab.press("shift+left")
   if each(true, false) { tab.press("G") } else { tab.paste("Your word", "G") }
   expect tab.value("Your word") == "SING" and marks(tab) == "12 14 15"
@@ -240,7 +241,7 @@ test "on a phone, a word is given without the dial, the field, Give or the reply
 
   // A long verdict makes the cards taller.
   tab.tap("Tomás")
-  for target in [hour(10), hour(11), hour(12), hour(13), "Give"] { tab.tap(target) }
+  tap_and_give(tab, mate)
   expect verdicts(tab)[1] == "Scorched: 4 night hours short" and is_all_in_sight(tab)
 }
 
@@ -259,8 +260,8 @@ test "on a phone, Give and the reply stay in sight when a ribbon or a save makes
 test "on a phone, Undo and Clear after a win bring the dial back, and Redo the medals" {
   set_time_limit(120s)
   tab = open_phone("/?day=1")
-  tap_and_give(tab, [12, 14, 15, 16])
-  tap_and_give(tab, [8, 9, 10])
+  tap_and_give(tab, sing)
+  tap_and_give(tab, ate)
   tab.tap("Undo")
   expect shares(tab) == ["SING", "No water yet"]
   expect is_all_in_sight(tab)
@@ -280,7 +281,7 @@ test "on a phone, Undo and Clear after a win bring the dial back, and Redo the m
 test "on a phone, a share from the list brings the dial back" {
   set_time_limit(120s)
   tab = open_phone("/?day=1")
-  tap_and_give(tab, [12, 14, 15, 16])
+  tap_and_give(tab, sing)
   expect reply(tab) == "Amina has SING, from 12 to 16."
   for target in ["Amina", "WATER", css(".offer .ends", text: "6 to 11")] { tab.tap(target) }
   expect shares(tab) == ["WATER", "No water yet"] and reply(tab) == ""
@@ -296,10 +297,10 @@ test "on a phone, any move that leaves the day unwon leaves all in sight, wherev
   // Day 12 has five cards, and Tomás's long verdict makes them taller.
   tab = open_phone("/?day=12")
   tab.tap("Tomás")
-  tap_and_give(tab, [6, 7, 9])
-  tap_and_give(tab, [15, 16, 17, 19])
+  tap_and_give(tab, mat)
+  tap_and_give(tab, glad)
   if move is :redo | :redo_key { tab.tap("Undo") }
-  for number in [11, 12, 13] { tab.tap(hour(number)) }
+  for number in fox { tab.tap(hour(number)) }
   if move != :give { tab.tap("Try") }
 
   before = shares(tab)

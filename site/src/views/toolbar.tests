@@ -3,6 +3,7 @@ import ../player {
   chosen_farmer, find, found_words, give, is_on_screen, no_shares, offers, pick, reply, shares,
   touch, touch_and_give, words_given,
 }
+import ../spellings { ate, day_12_win, day_1_win, led, mat, mate, sing }
 
 with test_tabs
 
@@ -86,16 +87,6 @@ fn click_in_place(tab: BrowserTab) {
   tab.pointer_up()
 }
 
-const day_1_win: List<List<Int>> = [[12, 14, 15, 16], [8, 9, 10]]
-
-const day_12_win: List<List<Int>> = [
-  [15, 16, 17, 19],
-  [11, 12, 13],
-  [6, 7, 9],
-  [20, 21, 22, 23, 1],
-  [2, 3, 5],
-]
-
 test "after a win, two clicks at one point undo two moves, on a laptop and a tablet" {
   set_time_limit(120s)
   (width, height) = each((1366, 650), (768, 1024))
@@ -142,7 +133,7 @@ test "on anything wider than a phone, Undo, Redo and Clear stay where they were 
     :nothing_more | :medals => {}
     :long_list => find(tab, "ale")
     :hint => tab.click("Hint")
-    :long_reply => touch_and_give(tab, [2, 10, 18])
+    :long_reply => touch_and_give(tab, led)
   }
 
   // The page stays wherever that has left it, or is scrolled to its foot.
@@ -171,7 +162,7 @@ test "the room that keeps Undo in place is given back at the next move" {
   var places = List<F64>()
   for _ in 0..3 {
     tab.click("Tomás")
-    touch_and_give(tab, [6, 7, 9])
+    touch_and_give(tab, mat)
     places.push(tab.bounding_box(css(".dial")).y)
     tab.click("Undo")
   }
@@ -181,8 +172,8 @@ test "the room that keeps Undo in place is given back at the next move" {
 
 test "the keys for Undo and Redo work after a click on Try" {
   tab = open_tab("/?day=1")
-  touch_and_give(tab, [12, 14, 15, 16])
-  touch(tab, [8, 9, 10])
+  touch_and_give(tab, sing)
+  touch(tab, ate)
   tab.click("Try")
   tab.press("ctrl+z")
   expect shares(tab) == no_shares and tab.value("Your word") == ""
@@ -194,8 +185,8 @@ test "the keys for Undo and Redo work after a click on Try" {
 
 test "Undo's key changes no share in the middle of a word" {
   tab = open_tab("/?day=1")
-  touch_and_give(tab, [12, 14, 15, 16])
-  touch(tab, [8, 9])
+  touch_and_give(tab, sing)
+  touch(tab, ate[..2])
   tab.press("ctrl+z")
   expect shares(tab) == ["SING 5 hours", "No water yet"]
 }
@@ -203,7 +194,7 @@ test "Undo's key changes no share in the middle of a word" {
 test "Undo's key reverses a Give on a date's puzzle" {
   tab = open_tab("/?date=2027-01-09")
   tab.click("Omar")
-  touch_and_give(tab, [10, 11, 12, 13])
+  touch_and_give(tab, mate)
   expect reply(tab) == "Omar has MATE, from 10 to 13." and words_given(tab) == "MATE"
   expect tab.texts(css(".farmer:has(.share) strong")) == ["Omar"]
   tab.press("ctrl+z")
