@@ -4,6 +4,7 @@ import assert from "node:assert/strict";
 import { test } from "node:test";
 import { withChromium } from "./support/chromium.mjs";
 import { brightnessIn, contrast, legibility } from "./support/pixels.mjs";
+import { play, spell } from "./support/player.mjs";
 
 // WCAG's enhanced contrast for text.
 const readable = 7;
@@ -31,9 +32,6 @@ async function boldlyEdged(tab) {
   return edges.filter((_, i) => thickness(strips[i]) >= 2.5).map((edge) => edge.name);
 }
 
-const touches = (...hours) => hours.map((hour) => [".numeral", `${hour}`]);
-const give = [".speller button", "Give"];
-
 // These pass through each kind of card, word, offer and note on day 1. Each has some clicks, and
 // then who is chosen and what's in hand.
 const tour = [
@@ -42,8 +40,8 @@ const tour = [
   [[[".offer", "4 to 16"], [".word", "RING"]], ["Bashir", "RING"]], // It's crowded out.
   [[[".word", "FIG"]], ["Amina", "FIG"]], // It has been given, and floods her.
   [[[".toolbar button", "Clue"], [".toolbar button", "Hint"]], ["Amina"]],
-  [[...touches(12, 14, 15, 16), give, [".word", "SING"]], ["Amina", "SING"]], // It was found.
-  [[[".choose", "Bashir"], ...touches(8, 9, 10), give], ["Bashir"]], // That wins.
+  [[...spell("SING", "Give"), [".word", "SING"]], ["Amina", "SING"]], // It was found.
+  [[[".choose", "Bashir"], ...spell("ATE", "Give")], ["Bashir"]], // That wins.
 ];
 
 await withChromium(async (openTab) => {
@@ -67,7 +65,7 @@ await withChromium(async (openTab) => {
         const tab = await openTab({ media, width, height: 1500 });
         await tab.visit("/?day=1");
         for (const [clicks, choices] of tour) {
-          for (const [selector, text] of clicks) await tab.click(selector, text);
+          await play(tab, clicks);
           await expectReadable(tab, pageText, choices);
 
           // Neither the pointer nor the focus may be what marks a choice.

@@ -3,6 +3,7 @@
 import assert from "node:assert/strict";
 import { test } from "node:test";
 import { withChromium } from "./support/chromium.mjs";
+import { play, spell } from "./support/player.mjs";
 
 // Fills the storage until it has room for just this many characters.
 function leaveRoom(room) {
@@ -17,11 +18,6 @@ function leaveRoom(room) {
 }
 
 const savedShares = (tab) => tab.run(() => localStorage["shares/day-1"]);
-
-async function give(tab, hours) {
-  for (const hour of hours) await tab.click(".numeral", `${hour}`);
-  await tab.click(".speller button", "Give");
-}
 
 // Day 1 would award its medals anew, so this looks from another day.
 async function medalsAfterReload(tab) {
@@ -38,9 +34,9 @@ await withChromium(async (openTab) => {
     for (let room = 0; room <= 100; room += 10) {
       const tab = await openTab();
       await tab.visit("/?day=1");
-      await give(tab, [12, 14, 15, 16]);
+      await play(tab, spell("SING", "Give"));
       await tab.run(leaveRoom, room);
-      await give(tab, [8, 9, 10]);
+      await play(tab, spell("ATE", "Give"));
       const isSaved = (await savedShares(tab)).includes("ATE");
       if (isSaved) assert.deepEqual(await medalsAfterReload(tab), bothMedals, `with room for ${room}`);
       outcomes.add(isSaved);
@@ -52,9 +48,9 @@ await withChromium(async (openTab) => {
   await test("a move that makes room saves the medals in it", async () => {
     const tab = await openTab();
     await tab.visit("/?day=1");
-    await give(tab, [12, 14, 15, 16]);
+    await play(tab, spell("SING", "Give"));
     await tab.run(leaveRoom, 6); // That's enough for the word ATE.
-    await give(tab, [8, 9, 10]);
+    await play(tab, spell("ATE", "Give"));
     await tab.click(".toolbar button", "Clear");
     assert.equal(await savedShares(tab), "[null,null]");
     assert.deepEqual(await medalsAfterReload(tab), bothMedals);

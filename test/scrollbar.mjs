@@ -3,6 +3,7 @@
 import assert from "node:assert/strict";
 import { test } from "node:test";
 import { withChromium } from "./support/chromium.mjs";
+import { play, spell } from "./support/player.mjs";
 
 const placeOfUndo = (tab) => tab.run(() => document.querySelector(".toolbar button").getBoundingClientRect().toJSON());
 const hasScrollbar = (tab) => tab.run(() => document.documentElement.scrollHeight > innerHeight);
@@ -16,8 +17,7 @@ await withChromium(async (openTab) => {
       await tab.click(".offer");
 
       // FIN has four offers, which make the page longer than the window.
-      for (const hour of [13, 14, 15]) await tab.click(".numeral", `${hour}`);
-      await tab.click(".speller button", "Try");
+      await play(tab, spell("FIN", "Try"));
       assert(await hasScrollbar(tab));
 
       const before = await placeOfUndo(tab);
