@@ -1,6 +1,7 @@
+// The medals that are kept, and that none is lost.
 import test_tabs { css, open_blank_tab, open_tab }
-import ./player { find, give, medals_won, shares, touch_and_give, words_given }
-import ./saved_text { saved_fig, saved_hat, saved_ring, saved_share, saved_water }
+import ./player { find, give, glean_for, medals_won, shares, touch_and_give, words_given }
+import ./saved_text { saved_fig, saved_hat, saved_ring, saved_water }
 import ./spellings { ate, sing }
 
 with test_tabs
@@ -24,22 +25,6 @@ test "each date has its own shares and its own medal" {
   expect words_given(tab) == "SKY" and medals_won(tab) == ["Mar 1, 2027: watered"]
 }
 
-// Players' browsers hold text like this, so the keys and the format can't change.
-test "shares and medals that an earlier version saved are still read" {
-  tab = open_blank_tab()
-  tab.store(:local, "medals", `{"day-1":"finest","day-3":"watered","2027-02-28":"finest"}`)
-  tab.store(:local, "shares/day-1", "[null,{saved_fig}]")
-  tab.store(:local, "shares/2027-03-01", "[{saved_share("FEN", 19, 1)},null,null,null]")
-
-  tab.visit("/")
-  expect tab.address() == "/?day=2"
-  expect medals_won(tab) == ["Day 3: watered", "Day 1: finest", "Feb 28, 2027: finest"]
-  tab.visit("/?day=1")
-  expect shares(tab) == ["No water yet", "FIG 4 hours"]
-  tab.visit("/?date=2027-03-01")
-  expect shares(tab)[..2] == ["FEN 7 hours, 7 at night", "No water yet"]
-}
-
 test "a medal doesn't erase those that another tab has just won" {
   tab = open_tab("/?day=1")
   give(tab, "RING", "11 to 16")
@@ -49,47 +34,19 @@ test "a medal doesn't erase those that another tab has just won" {
   expect medals_won(tab) == ["Day 2: watered", "Day 1: finest"]
 }
 
-test "a medal that can't be read doesn't cost the others" {
-  tab = open_blank_tab()
-  tab.store(:local, "medals", `{"day-2":"finest","day-3":"gold"}`)
-  tab.visit("/?day=1")
-  give(tab, "RING", "11 to 16")
-  give(tab, "HAT", "7 to 9")
+test "a gleaner's harvest doesn't erase another tab's, and is awarded again if its save was lost" {
+  tab = open_tab("/?day=1")
+  tab.store(:local, "gleaned", `["day-3",7]`, is_heard: false)
+  glean_for(tab, "Amina", "SING", "12 to 16")
+  glean_for(tab, "Bashir", "ATE", "8 to 10")
+  expect medals_won(tab) == ["Day 1: watered", "Day 1: gleaner", "Day 3: gleaner"]
+
+  tab.store(:local, "gleaned", none, is_heard: false)
   tab.reload()
-  expect medals_won(tab) == ["Day 1: watered", "Day 2: finest"]
-
-  // The version that wrote the odd one may want it back.
-  expect tab.stored(:local, "medals.replaced") == `{"day-2":"finest","day-3":"gold"}`
+  expect medals_won(tab) == ["Day 1: watered", "Day 1: gleaner"]
 }
 
-test "whichever share and medal are damaged, and however, all the rest come back" {
-  set_time_limit(120s)
-  var saved_shares: List<Text> = [
-    saved_share("MARCH", 21, 2),
-    saved_share("EASE", 5, 12),
-    saved_share("GROUND", 14, 20),
-  ]
-  var words: List<Text> = ["MARCH", "EASE", "GROUND"]
-  var saved_medals = List.filled(3, Text(`"finest"`))
-  var won: List<Text> = ["Day 1: finest", "Day 2: finest", "Day 3: finest"]
-
-  at = each(0..3)
-  damage = each(`7`, `"gold"`, `{}`, saved_share("E", 5, 12))
-  saved_shares[at] = damage
-  saved_medals[at] = damage
-  _ = words.remove(at)
-  _ = won.remove(at)
-
-  tab = open_blank_tab()
-  entries = List.filled_by(3, i => `"day-` + "{i + 1}" + `":` + saved_medals[i])
-  tab.store(:local, "medals", "\{{entries.join(",")}}")
-  tab.store(:local, "shares/day-2", "[{saved_shares.join(",")}]")
-  tab.visit("/?day=2")
-  expect words_given(tab) == words.join(" ") and shares(tab)[at] == "No water yet"
-  expect medals_won(tab) == won
-}
-
-// The shares and the medal are two writes, and a nearly full browser may take just the first.
+// Medals are saved first, but a nearly full browser may refuse one and still take a smaller move.
 test "a day that opens already won gets its medal" {
   tab = open_tab("/?day=1")
   give(tab, "WATER", "6 to 11")

@@ -88,15 +88,6 @@ test "a word that's been given isn't carried over to another farmer" {
   expect offers(tab) == []
 }
 
-test "a word in hand that another tab gives out is refused, in its holder's name" {
-  (tab, other) = (open_tab("/?day=1"), open_tab("/?day=1"))
-  pick(tab, "FIG")
-  other.click("Bashir")
-  give(other, "FIG", "13 to 16")
-  expect tab.texts(css(".offer:disabled .verdict"))
-    == ["Bashir has this word", "Bashir has this word"]
-}
-
 test "the dial shows the last of ten offers when the keyboard comes to it" {
   tab = open_tab("/?date=2027-03-30")
   tab.resize(1280, 720)

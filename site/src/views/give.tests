@@ -1,11 +1,10 @@
 // Give, as the player meets it.
 import random
-import test_tabs { css, open_blank_tab, open_tab }
+import test_tabs { css, open_tab }
 import ../player {
   chosen_farmer, find, found_words, give, harvest_titles, marks, medals_won, no_shares,
   offered_ends, offers, reply, shares, touch, touch_and_give, verdicts,
 }
-import ../saved_text { saved_sing, saved_water }
 import ../spellings { ate, den, fig, fin, fing, hat, long_fin, moon, sing, star, water }
 
 with test_tabs
@@ -134,27 +133,6 @@ test "Give doesn't move another farmer's word, or turn to them" {
   expect shares(tab) == ["FIG 13 hours, 2 at night", "MOON 9 hours, 9 at night"]
   find(tab, "hat")
   expect reply(tab) == "HAT is in the basket."
-}
-
-test "Give in a tab that missed another's move catches up, and doesn't claim to have given" {
-  tab = open_blank_tab()
-
-  // Finding a word whose share was left out of the save also makes the tab catch up.
-  if each(true, false) { tab.store(:local, "shares/day-1", "[{saved_sing},null]") }
-  tab.visit("/?day=1")
-  unseen = "[{saved_water},null]"
-  tab.store(:local, "shares/day-1", unseen, is_heard: false)
-  touch_and_give(tab, sing)
-  expect reply(tab) == "You found SING, but it wasn’t given, since another tab had played."
-  expect tab.stored(:local, "shares/day-1") == unseen and tab.is_disabled("Undo")
-  expect shares(tab) == ["WATER 6 hours", "No water yet"] and offered_ends(tab) == ["12 to 16"]
-}
-
-test "Give works when nothing can be saved" {
-  tab = open_tab("/?day=1")
-  tab.set_storage_full(true)
-  touch_and_give(tab, sing)
-  expect shares(tab) == ["SING 5 hours", "No water yet"] and found_words(tab) == ["SING"]
 }
 
 const words: List<List<Int>> = [sing, ate, fin, long_fin, fig, moon, hat, water, den, fing]

@@ -156,18 +156,6 @@ test "a day on which no won board can use a found word has no gleaner's harvest,
   expect tab.stored(:local, "gleaned") is none
 }
 
-test "a gleaner's harvest doesn't erase another tab's, and is awarded again if its save was lost" {
-  tab = open_tab("/?day=1")
-  tab.store(:local, "gleaned", `["day-3",7]`, is_heard: false)
-  glean_for(tab, "Amina", "SING", "12 to 16")
-  glean_for(tab, "Bashir", "ATE", "8 to 10")
-  expect medals_won(tab) == ["Day 1: watered", "Day 1: gleaner", "Day 3: gleaner"]
-
-  tab.store(:local, "gleaned", none, is_heard: false)
-  tab.reload()
-  expect medals_won(tab) == ["Day 1: watered", "Day 1: gleaner"]
-}
-
 fn is_harvest_in_sight(tab: BrowserTab, height: Int) -> Bool {
   [".harvest .watered", ".harvest .gleaner", ".harvest a"].all(part => {
     is_on_screen(tab, css(part), height)

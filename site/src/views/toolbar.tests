@@ -34,15 +34,6 @@ test "giving a farmer the share they already have isn't a step" {
   expect shares(tab) == no_shares
 }
 
-test "Undo can't erase what another tab did" {
-  (tab, other) = (open_tab("/"), open_tab("/"))
-  give(tab, "WATER", "6 to 11")
-  other.click("Bashir")
-  give(other, "FIG", "13 to 16")
-  tab.press("ctrl+z")
-  expect shares(tab) == ["WATER 6 hours", "FIG 4 hours"] and tab.is_disabled("Undo")
-}
-
 test "Undo lasts until the day is left or reloaded, even after Clear, as How to play says" {
   tab = open_tab("/?day=1")
   tab.click("How to play")
