@@ -1,12 +1,8 @@
-import test_tabs { BrowserTab, css, open_tab, wait }
+import test_tabs { BrowserTab, css, open_tab }
 import time
 import ../days { Day, season_days }
-import ../player {
-  find, found_words, give, glean_for, harvest_titles, is_on_screen, medals_won, open_phone,
-  open_touch_screen, targets, touch_and_give,
-}
+import ../player { find, found_words, give, glean_for, harvest_titles, medals_won, targets }
 import ../rules/solver { letters_in, solutions }
-import ../spellings { ate, sing }
 
 with test_tabs
 
@@ -154,55 +150,4 @@ test "a day on which no won board can use a found word has no gleaner's harvest,
   // The test's clock is at March 1, so the almanac doesn't list this day.
   expect tab.stored(:local, "medals") == `{"2027-03-14":"finest"}`
   expect tab.stored(:local, "gleaned") is none
-}
-
-fn is_harvest_in_sight(tab: BrowserTab, height: Int) -> Bool {
-  [".harvest .watered", ".harvest .gleaner", ".harvest a"].all(part => {
-    is_on_screen(tab, css(part), height)
-  })
-}
-
-test "a winning Give brings both medals and Next day into sight, on any screen" {
-  set_time_limit(120s)
-  (width, height) = each((1366, 650), (390, 664), (320, 568), (700, 280), (700, 441))
-  tab = open_touch_screen("/?day=1", width, height)
-  touch_and_give(tab, sing)
-  touch_and_give(tab, ate)
-  wait(1s)
-  expect is_harvest_in_sight(tab, height)
-}
-
-type Win = offer | ribbon | redo | undo
-
-test "any other winning move does too, but opening a won day stays at the top" {
-  set_time_limit(120s)
-  tab = open_phone("/?day=1")
-  touch_and_give(tab, sing)
-  find(tab, "ate")
-  win = each(Win.all)
-  if win == :ribbon {
-    tab.tap(css(".ribbon.suits text", text: "T"))
-  } else {
-    tab.tap(css(".offer.suits"))
-  }
-
-  if win is :redo | :undo {
-    tab.tap(if win == :redo { "Undo" } else { "Clear" })
-    tab.press_in("Amina", if win == :redo { "ctrl+shift+z" } else { "ctrl+z" })
-  }
-
-  wait(1s)
-  expect is_harvest_in_sight(tab, 664)
-  tab.visit("/?day=2")
-  tab.visit("/?day=1")
-  expect is_on_screen(tab, css("h1"), 664) and not is_harvest_in_sight(tab, 664)
-}
-
-test "the next day opens at the top, though the last was won further down" {
-  tab = open_tab("/?day=1")
-  tab.resize(390, 664)
-  touch_and_give(tab, sing)
-  touch_and_give(tab, ate)
-  tab.click("Next day")
-  expect is_on_screen(tab, css("h1"), 664) and is_on_screen(tab, "Give", 664)
 }

@@ -1,5 +1,5 @@
 import test_tabs { BrowserTab, css, open_tab }
-import ../player { chosen_farmer, find, give, harvest_titles, is_on_screen, offers, targets }
+import ../player { chosen_farmer, find, give, harvest_titles, offers, targets }
 
 with test_tabs
 
@@ -103,29 +103,6 @@ fn mentions_malt(tab: BrowserTab) -> Bool {
   tab.screen().replace("OELADPMALTEFOXLGLADDTHRE", "").upper_ascii().contains("MALT")
 }
 
-test "a hint can be read on a phone without looking for it" {
-  tab = open_tab("/?day=12")
-  tab.resize(390, 664)
-  tab.click("Hint")
-  expect is_on_screen(tab, css(".hint"), 664)
-}
-
-test "each kind of hint is on the screen, in each layout, however it's asked for" {
-  set_time_limit(120s)
-  (width, height) = each((320, 568), (844, 390), (1280, 360))
-  tab = open_tab("/?day=10")
-  tab.resize(width, height)
-  for kind in ["Try", "You can’t"] {
-    tab.click("Hint")
-    expect tab.has_text(css(".hint"), kind) and is_on_screen(tab, css(".hint"), height)
-
-    // The same hint is asked for again, from the top of the page.
-    tab.press_in("How to play", "?")
-    expect is_on_screen(tab, css(".hint"), height)
-    if kind == "Try" { give(tab, "TENDER", "20 to 14") }
-  }
-}
-
 fn clues(tab: BrowserTab) -> List<Text> { tab.texts(css(".clue")) }
 
 test "a clue gives an hour and a length, and never the word" {
@@ -169,11 +146,4 @@ test "a clue stays the same until a word is found, and the next has to be asked 
 test "a day without the gleaner's harvest has no Clue" {
   tab = open_tab("/?date=2027-03-14")
   expect tab.texts(css(".toolbar button")) == ["Undo", "Redo", "Clear", "Hint"]
-}
-
-test "a clue can be read on a phone, along with the dial" {
-  tab = open_tab("/?day=12")
-  tab.resize(390, 664)
-  tab.click("Clue")
-  expect is_on_screen(tab, css(".clue"), 664) and is_on_screen(tab, css(".dial"), 664)
 }

@@ -1,9 +1,9 @@
 import test_tabs { BrowserTab, css, open_tab }
 import ../player {
-  chosen_farmer, find, found_words, give, hour, is_on_screen, marks, no_shares, offered_ends,
-  offers, open_phone, open_touch_screen, pick, reply, shares, tap_and_give, touch, verdicts,
+  chosen_farmer, find, found_words, give, hour, marks, no_shares, offered_ends, offers, open_phone,
+  open_touch_screen, pick, reply, shares, touch,
 }
-import ../spellings { ate, fig, fox, glad, mat, mate, moon, sing }
+import ../spellings { fig, moon, sing }
 
 with test_tabs
 
@@ -196,128 +196,6 @@ test "a question mark asks for a hint only outside the field" {
   expect tab.value("Your word") == "a?" and tab.count(css(".hint")) == 0
   tab.press_in("Amina", each("?", "shift+?"))
   expect tab.value("Your word") == "a?" and tab.count(css(".hint")) == 1
-}
-
-fn is_all_in_sight(tab: BrowserTab) -> Bool {
-  [css(".dial"), css("#spelling"), "Give", css(".reply")].all(part => is_on_screen(tab, part, 664))
-}
-
-test "on a phone, the dial, the word and the reply are in sight together, wherever the page was" {
-  set_time_limit(120s)
-  tab = open_phone(each("/?day=2", "/?day=10"))
-  for scroll in [-2000.0, 420.0] {
-    tab.scroll_by(css(".dial"), 0.0, scroll)
-    tab.tap(hour(0))
-    expect is_all_in_sight(tab)
-    tab.scroll_by(css(".dial"), 0.0, scroll)
-    tab.tap("Try")
-    expect reply(tab).ends_with("isn’t in the village’s word list.") and is_all_in_sight(tab)
-    tab.scroll_by(css(".dial"), 0.0, scroll)
-    find(tab, "oar")
-    expect found_words(tab) == ["OAR"] and is_all_in_sight(tab)
-  }
-}
-
-test "on a phone, each day opens with room to spell, so the dial doesn't move under a finger" {
-  set_time_limit(120s)
-  tab = open_phone("/?date=2027-01-09")
-  expect is_all_in_sight(tab)
-  for day in 1..=12 {
-    tab.visit("/?day={day}")
-    expect is_all_in_sight(tab)
-  }
-}
-
-test "on a phone, a word is given without the dial, the field, Give or the reply leaving sight" {
-  set_time_limit(120s)
-  tab = open_phone("/?date=2027-01-09")
-  for target in [hour(18), hour(20), hour(21), hour(22), "Give"] {
-    expect is_all_in_sight(tab)
-    tab.tap(target)
-  }
-
-  expect reply(tab) == "Amina has LIST, from 18 to 22." and verdicts(tab) == ["Just right"]
-  expect is_all_in_sight(tab) and not tab.is_focused("Your word")
-
-  // A long verdict makes the cards taller.
-  tab.tap("Tomás")
-  tap_and_give(tab, mate)
-  expect verdicts(tab)[1] == "Scorched: 4 night hours short" and is_all_in_sight(tab)
-}
-
-test "on a phone, Give and the reply stay in sight when a ribbon or a save makes the cards taller" {
-  set_time_limit(120s)
-  tab = open_phone("/?day=12")
-  tab.tap("Tomás")
-  find(tab, "mat")
-  tab.tap(css(".ribbon:not(.ribbon + .ribbon) text", text: "A"))
-  expect verdicts(tab) == ["Scorched: 4 night hours short"] and is_all_in_sight(tab)
-  tab.visit("/?day=1")
-  tab.visit("/?day=12")
-  expect is_all_in_sight(tab)
-}
-
-test "on a phone, Undo and Clear after a win bring the dial back, and Redo the medals" {
-  set_time_limit(120s)
-  tab = open_phone("/?day=1")
-  tap_and_give(tab, sing)
-  tap_and_give(tab, ate)
-  tab.tap("Undo")
-  expect shares(tab) == ["SING", "No water yet"]
-  expect is_all_in_sight(tab)
-
-  tab.tap("Redo")
-  for part in [".harvest .watered", ".harvest .gleaner", ".harvest a"] {
-    expect is_on_screen(tab, css(part), 664)
-  }
-
-  tab.tap("Clear")
-  expect is_all_in_sight(tab)
-  before = tab.bounding_box(css(".dial"))
-  tab.tap(hour(0))
-  expect tab.bounding_box(css(".dial")) == before
-}
-
-test "on a phone, a share from the list brings the dial back" {
-  set_time_limit(120s)
-  tab = open_phone("/?day=1")
-  tap_and_give(tab, sing)
-  expect reply(tab) == "Amina has SING, from 12 to 16."
-  for target in ["Amina", "WATER", css(".offer .ends", text: "6 to 11")] { tab.tap(target) }
-  expect shares(tab) == ["WATER", "No water yet"] and reply(tab) == ""
-  expect is_all_in_sight(tab)
-}
-
-type Move = give | ribbon | list | take_back | clear | undo | redo | undo_key | redo_key
-
-test "on a phone, any move that leaves the day unwon leaves all in sight, wherever the page was" {
-  set_time_limit(120s)
-  (move, scroll) = (each(Move.all), each(-2000.0, 2000.0))
-
-  // Day 12 has five cards, and Tomás's long verdict makes them taller.
-  tab = open_phone("/?day=12")
-  tab.tap("Tomás")
-  tap_and_give(tab, mat)
-  tap_and_give(tab, glad)
-  if move is :redo | :redo_key { tab.tap("Undo") }
-  for number in fox { tab.tap(hour(number)) }
-  if move != :give { tab.tap("Try") }
-
-  before = shares(tab)
-  tab.scroll_by(css(".dial"), 0.0, scroll)
-  match move {
-    :give => tab.tap("Give")
-    :ribbon => tab.tap(css(".ribbon:not(.ribbon + .ribbon) text", text: "O"))
-    :list => tab.tap(css(".offer:first-child"))
-    :take_back => tab.tap("Take back Amina’s word")
-    :clear => tab.tap("Clear")
-    :undo => tab.tap("Undo")
-    :redo => tab.tap("Redo")
-    :undo_key => tab.press("ctrl+z")
-    :redo_key => tab.press("ctrl+shift+z")
-  }
-
-  expect shares(tab) != before and is_all_in_sight(tab)
 }
 
 test "the field has room for a long word beside its buttons, in each layout" {

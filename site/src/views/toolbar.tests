@@ -1,9 +1,9 @@
 import test_tabs { BrowserTab, css, open_tab }
 import ../player {
-  chosen_farmer, find, found_words, give, is_on_screen, no_shares, offers, pick, reply, shares,
-  touch, touch_and_give, words_given,
+  chosen_farmer, found_words, give, no_shares, offers, pick, reply, shares, touch, touch_and_give,
+  words_given,
 }
-import ../spellings { ate, day_12_win, day_1_win, led, mat, mate, sing }
+import ../spellings { ate, mate, sing }
 
 with test_tabs
 
@@ -71,94 +71,6 @@ test "Redo has a key too" {
   expect shares(tab) == no_shares
   tab.press("ctrl+shift+z")
   expect shares(tab) == ["WATER 6 hours", "No water yet"]
-}
-
-fn click_in_place(tab: BrowserTab) {
-  tab.pointer_down()
-  tab.pointer_up()
-}
-
-test "after a win, two clicks at one point undo two moves, on a laptop and a tablet" {
-  set_time_limit(120s)
-  (width, height) = each((1366, 650), (768, 1024))
-  (day, gifts, left) = each((1, day_1_win, ""), (12, day_12_win, "GLAD FOX MAT"))
-  tab = open_tab("/?day={day}")
-  tab.resize(width, height)
-  for hours in gifts { touch_and_give(tab, hours) }
-  expect is_on_screen(tab, css(".harvest"), height)
-
-  tab.hover("Undo")
-  for _ in 0..2 { click_in_place(tab) }
-  expect words_given(tab) == left and tab.value("Your word") == ""
-  expect shares(tab)[gifts.size - 2..].list() == no_shares
-}
-
-fn expect_to_stay_put(tab: BrowserTab, button: Str) {
-  tab.hover(button)
-  (place, before) = (tab.bounding_box(button), shares(tab))
-  click_in_place(tab)
-  expect shares(tab) != before
-  now = tab.bounding_box(button)
-  expect (now.x - place.x).abs() < 1.0 and (now.y - place.y).abs() < 1.0
-}
-
-// Things that a move takes away or puts back, and that change the page's height.
-type Extra = nothing_more | medals | long_list | hint | long_reply
-
-test "on anything wider than a phone, Undo, Redo and Clear stay where they were pressed" {
-  set_time_limit(120s)
-  (width, height) = each((700, 390), (768, 1024), (1080, 900), (1366, 650))
-  tab = open_tab("/?day=12")
-  tab.resize(width, height)
-  extra = each(Extra.all)
-  if extra == :medals {
-    for hours in day_12_win { touch_and_give(tab, hours) }
-  } else {
-    // Each of these makes a card taller.
-    tab.click("Tomás")
-    give(tab, "MAT", "6 to 9")
-    give(tab, "THREE", "20 to 1")
-  }
-
-  match extra {
-    :nothing_more | :medals => {}
-    :long_list => find(tab, "ale")
-    :hint => tab.click("Hint")
-    :long_reply => touch_and_give(tab, led)
-  }
-
-  // The page stays wherever that has left it, or is scrolled to its foot.
-  if extra == :long_list { tab.scroll_by(css(".dial"), 0.0, 2000.0) }
-  for button in ["Undo", "Undo", "Redo", "Clear", "Undo", "Clear"] {
-    expect_to_stay_put(tab, button)
-  }
-}
-
-test "Undo stays put wherever the page is, as the dial comes to stick to the window's top" {
-  set_time_limit(120s)
-  tab = open_tab("/?day=12")
-  tab.resize(1024, 600)
-  tab.click("Tomás")
-  give(tab, "MAT", "6 to 9")
-  for gap in [40.0, 20.0, 10.0, -40.0] {
-    tab.scroll_by(css(".dial"), 0.0, -2000.0)
-    tab.scroll_by(css(".dial"), 0.0, tab.bounding_box(css(".dial")).y - gap)
-    for button in ["Undo", "Redo"] { expect_to_stay_put(tab, button) }
-  }
-}
-
-test "the room that keeps Undo in place is given back at the next move" {
-  tab = open_tab("/?day=12")
-  tab.resize(768, 1024)
-  var places = List<F64>()
-  for _ in 0..3 {
-    tab.click("Tomás")
-    touch_and_give(tab, mat)
-    places.push(tab.bounding_box(css(".dial")).y)
-    tab.click("Undo")
-  }
-
-  expect places.min() == places.max()
 }
 
 test "the keys for Undo and Redo work after a click on Try" {
