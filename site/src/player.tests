@@ -41,6 +41,10 @@ pub fn is_on_screen(tab: BrowserTab, target: Str, window_height: Int) -> Bool {
   box.y > -1.0 and box.y + box.height < F64(window_height + 1)
 }
 
+pub fn press_each(tab: BrowserTab, keys: Str) {
+  for key in keys.chars { tab.press("{key}") }
+}
+
 // Types some letters, and tries them.
 pub fn find(tab: BrowserTab, letters: Str) {
   tab.type("Your word", letters)

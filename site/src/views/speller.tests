@@ -1,15 +1,11 @@
-import test_tabs { BrowserTab, css, open_tab }
+import test_tabs { css, open_tab }
 import ../player {
   chosen_farmer, find, found_words, give, hour, marks, no_shares, offered_ends, offers, open_phone,
-  open_touch_screen, pick, reply, shares, touch,
+  open_touch_screen, pick, press_each, reply, shares, touch,
 }
 import ../spellings { fig, moon, sing }
 
 with test_tabs
-
-fn press_each(tab: BrowserTab, keys: Str) {
-  for key in keys.chars { tab.press("{key}") }
-}
 
 test "a typed word is found, picked up or refused, and the useful ones are counted" {
   tab = open_tab("/?day=1")
@@ -147,55 +143,6 @@ test "a word that's begun with a finger can be finished with keys" {
   expect tab.value("Your word") == "Wheel" and tab.count(css(".hint")) == 0
   tab.press("enter")
   expect found_words(tab) == ["WHEEL"]
-}
-
-test "typing anywhere begins a word, unless a dialog is open" {
-  tab = open_tab("/?day=1")
-  press_each(tab, "wheel")
-  expect tab.count(css(".hint")) == 0
-  tab.press("enter")
-  expect found_words(tab) == ["WHEEL"] and tab.count(css(".hint")) == 0
-
-  tab.click(each("How to play", "Almanac"))
-  press_each(tab, "hat?")
-
-  // A click on its text takes the focus from the dialog's button.
-  tab.click(css("dialog h2"))
-  press_each(tab, "hat?")
-  tab.click("Close")
-  expect tab.value("Your word") == "" and tab.count(css(".hint")) == 0
-  press_each(tab, "hat")
-  expect tab.value("Your word") == "hat"
-}
-
-test "no letter is a shortcut, in either case" {
-  tab = open_tab("/?day=1")
-  give(tab, "HAT", "7 to 9")
-  pick(tab, "FIG")
-  before = tab.texts(css("main"))
-  for letter in "abcdefghijklmnopqrstuvwxyzHZ".chars {
-    tab.press_in("Undo", "{letter}")
-    expect tab.value("Your word") == "{letter}" and tab.texts(css("main")) == before
-    tab.press("backspace")
-  }
-}
-
-test "a word can be typed straight after going on to the next day" {
-  tab = open_tab("/?day=1")
-  give(tab, "WATER", "6 to 11")
-  give(tab, "FIG", "13 to 16")
-  tab.click("Next day")
-  press_each(tab, "ate")
-  tab.press("enter")
-  expect found_words(tab) == ["ATE"]
-}
-
-test "a question mark asks for a hint only outside the field" {
-  tab = open_tab("/?day=1")
-  press_each(tab, "a?")
-  expect tab.value("Your word") == "a?" and tab.count(css(".hint")) == 0
-  tab.press_in("Amina", each("?", "shift+?"))
-  expect tab.value("Your word") == "a?" and tab.count(css(".hint")) == 1
 }
 
 test "the field has room for a long word beside its buttons, in each layout" {
