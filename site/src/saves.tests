@@ -7,7 +7,7 @@ import ./player {
   words_given,
 }
 import ./saved_text { saved_fig, saved_ring, saved_share, saved_sing, saved_water }
-import ./spellings { sing }
+import ./spellings { ate, sing }
 
 with test_tabs
 
@@ -56,6 +56,17 @@ test "shares and medals that an earlier version saved are still read" {
   expect shares(tab) == ["No water yet", "FIG 4 hours"]
   tab.visit("/?date=2027-03-01")
   expect shares(tab)[..2] == ["FEN 7 hours, 7 at night", "No water yet"]
+}
+
+test "a win is saved under the same keys, and in the same form, as it always was" {
+  tab = open_tab("/?day=1")
+  touch_and_give(tab, sing)
+  touch_and_give(tab, ate)
+  expect tab.stored(:local, "shares/day-1")
+    == `[{"word":"SING","stretch":{"first":12,"last":16}},{"word":"ATE","stretch":{"first":8,"last":10}}]`
+  expect tab.stored(:local, "found/day-1") == `["SING","ATE"]`
+  expect tab.stored(:local, "medals") == `{"day-1":"watered"}`
+  expect tab.stored(:local, "gleaned") == `["day-1"]`
 }
 
 test "a save that gives an hour to two farmers loses the second share" {

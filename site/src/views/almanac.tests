@@ -29,6 +29,13 @@ test "an address that names no day opens the first" {
   expect tab.texts(css("hgroup h2")) == ["Day 1 First water"]
 }
 
+test "an address with both a day and a date goes by the date, even if that can't be read" {
+  tab = open_tab("/?day=3&date=2027-01-09")
+  expect tab.texts(css("hgroup h2")) == ["Jan 9, 2027 The daily spring"]
+  tab.visit("/?day=3&date=soon")
+  expect tab.texts(css("hgroup h2")) == ["Day 1 First water"] and tab.address() == "/?day=1"
+}
+
 test "the almanac lists a week of dates, the latest first" {
   // The simulated browser's clock starts on Monday, March 1, 2027.
   tab = open_tab("/")

@@ -1,6 +1,6 @@
 import random
 import test_tabs { BrowserTab, css, open_tab, role }
-import ../player { chosen_farmer, give, pick, pool, shares }
+import ../player { chosen_farmer, give, offered_ends, pick, pool, shares }
 
 with test_tabs
 
@@ -68,6 +68,23 @@ test "a word that's picked by key is drawn, though the pointer rests on another"
   tab.hover("HAT")
   tab.press_in(css(".word", text: "RING"), "enter")
   expect ribbons(tab).join("") == "RING"
+}
+
+test "Escape leaves the ribbon of a word that the pointer rests on" {
+  tab = open_tab("/?day=1")
+  pick(tab, "RING")
+  tab.hover("HAT")
+  expect offered_ends(tab) == ["11 to 16"]
+  tab.press("escape")
+  expect offered_ends(tab) == [] and ribbons(tab).join("") == "HAT"
+}
+
+test "a click that puts a word down takes its ribbon away, though the pointer rests on it" {
+  tab = open_tab("/?day=1")
+  pick(tab, "RING")
+  tab.hover("HAT")
+  pick(tab, "RING")
+  expect offered_ends(tab) == [] and ribbons(tab) == []
 }
 
 test "a click on a stream chooses its farmer" {

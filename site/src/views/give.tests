@@ -135,6 +135,18 @@ test "Give doesn't move another farmer's word, or turn to them" {
   expect reply(tab) == "HAT is in the basket."
 }
 
+test "a Give that's refused leaves Redo enabled, and one that's made doesn't" {
+  tab = open_tab("/?day=1")
+  give(tab, "WATER", "6 to 11")
+  give(tab, "FIG", "13 to 16")
+  tab.click("Undo")
+  touch_and_give(tab, hat)
+  expect reply(tab) == "HAT runs into Amina’s hours." and tab.is_enabled("Redo")
+  touch_and_give(tab, fin)
+  expect shares(tab) == ["WATER 6 hours", "FIN 3 hours"]
+  expect harvest_titles(tab) == ["The finest harvest"] and tab.is_disabled("Redo")
+}
+
 const words: List<List<Int>> = [sing, ate, fin, long_fin, fig, moon, hat, water, den, fing]
 
 test "in any play, Try changes no share, and Give just the chosen farmer's, until one Undo" {

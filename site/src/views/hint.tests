@@ -143,6 +143,14 @@ test "a clue stays the same until a word is found, and the next has to be asked 
   expect clues(tab) == ["Look for a word of 3 letters that starts at hour 8."]
 }
 
+test "finding the last word that's needed changes the clue without another press" {
+  tab = open_tab("/?day=3")
+  tab.click("Clue")
+  expect clues(tab) == ["Look for a word of 4 letters that starts at hour 10."]
+  find(tab, "gain")
+  expect clues(tab) == ["You have all the words you need for the gleaner’s harvest."]
+}
+
 test "a day without the gleaner's harvest has no Clue" {
   tab = open_tab("/?date=2027-03-14")
   expect tab.texts(css(".toolbar button")) == ["Undo", "Redo", "Clear", "Hint"]

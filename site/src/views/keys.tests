@@ -95,6 +95,16 @@ test "Undo's key changes no share in the middle of a word" {
   expect shares(tab) == ["SING 5 hours", "No water yet"]
 }
 
+test "Undo's key changes no share while the field holds just a space" {
+  tab = open_tab("/?day=1")
+  touch_and_give(tab, sing)
+  tab.click("Your word")
+  tab.press("space")
+  expect tab.value("Your word") == " "
+  tab.press("ctrl+z")
+  expect shares(tab) == ["SING 5 hours", "No water yet"]
+}
+
 test "Undo's key reverses a Give on a date's puzzle" {
   tab = open_tab("/?date=2027-01-09")
   tab.click("Omar")

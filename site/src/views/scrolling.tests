@@ -1,8 +1,8 @@
 // Where the page goes, and what's in sight once it's there.
 import test_tabs { BrowserTab, css, open_tab, wait }
 import ../player {
-  find, found_words, give, hour, is_on_screen, no_shares, open_phone, open_touch_screen, reply,
-  shares, tap_and_give, touch_and_give, verdicts, words_given,
+  find, found_words, give, harvest_titles, hour, is_on_screen, no_shares, open_phone,
+  open_touch_screen, pick, reply, shares, tap_and_give, touch_and_give, verdicts, words_given,
 }
 import ../spellings { ate, day_12_win, day_1_win, fox, glad, led, mat, mate, sing }
 
@@ -102,6 +102,18 @@ test "on a phone, a share from the list brings the dial back" {
   expect is_all_in_sight(tab)
 }
 
+test "on a phone, a ribbon that's refused brings the dial back, though it makes no move" {
+  tab = open_phone("/?day=1")
+  give(tab, "WATER", "6 to 11")
+  pick(tab, "FIG")
+  tab.scroll_by(css(".dial"), 0.0, tab.bounding_box(css(".dial")).y + 60.0)
+  expect (tab.bounding_box(css(".dial")).y + 60.0).abs() < 1.0
+
+  tab.tap(css(".ribbon.refused text", text: "F"))
+  expect shares(tab) == ["WATER", "No water yet"] and tab.is_visible("FIG fits 2 ways")
+  expect is_all_in_sight(tab)
+}
+
 type Move = give | ribbon | list | take_back | clear | undo | redo | undo_key | redo_key
 
 test "on a phone, any move that leaves the day unwon leaves all in sight, wherever the page was" {
@@ -177,6 +189,16 @@ test "the next day opens at the top, though the last was won further down" {
   touch_and_give(tab, ate)
   tab.click("Next day")
   expect is_on_screen(tab, css("h1"), 664) and is_on_screen(tab, "Give", 664)
+}
+
+test "another tab's winning move doesn't scroll this one" {
+  (tab, other) = (open_tab("/?day=1"), open_tab("/?day=1"))
+  tab.resize(390, 664)
+  other.resize(390, 664)
+  give(other, "WATER", "6 to 11")
+  give(other, "FIG", "13 to 16")
+  expect words_given(tab) == "WATER FIG" and harvest_titles(tab) == ["The finest harvest"]
+  expect is_on_screen(tab, css("h1"), 664) and not is_on_screen(other, css("h1"), 664)
 }
 
 test "a hint can be read on a phone without looking for it" {
