@@ -1,6 +1,4 @@
 // The state of one day's game: the board, and what the player is looking at.
-import json { RawJson }
-import storage
 import extra/undo { History }
 import ./days { Day }
 import ./generator/lexicon { lexicon }
@@ -17,45 +15,23 @@ import ./rules/offers { Offer, next_in_need, offers_for }
 import ./rules/puzzle { Puzzle, Share }
 import ./rules/solver { most_letters, solutions }
 import ./rules/spelling { Word }
-import ./saves { add_texts, read_texts }
-
-// `decode_saved` has the compiler check that old saves can still be read. If it fails, each share
-// is read by itself, so that one that's damaged doesn't cost the others.
-fn read_shares(text: Str) -> List<Share?>? {
-  json.decode_saved<List<Share?>>(text) catch _ {
-    entries = try json.try_decode<List<RawJson>>(text)
-    entries.map(entry => json.try_decode<Share>(entry.text()))
-  }
-}
+import ./saves { day_saves }
 
 pub helper game(day: Day, puzzle: Puzzle) {
   var history = History<List<Share?>>.new()
   pub live can_undo = @history.can_undo()
   pub live can_redo = @history.can_redo()
 
-  live saved = storage.slot(
-    "shares/{day.save_key()}",
-    List<Share?>(),
-    from_text: read_shares,
-    on.outside_change: follow_other_tab(),
-  )
-
-  live found_key = "found/{day.save_key()}"
-
-  live found = storage.slot(
-    @found_key,
-    List<Text>(),
-    from_text: read_texts,
-    on.outside_change: put_hint_away(),
-  )
+  live saved =
+    day_saves(day, on.other_tabs_move: follow_other_tab(), on.other_tabs_find: put_hint_away())
 
   // The puzzle as it would be were every built-in word found, and all the ways to win that.
   live whole = fully_gleaned(puzzle, lexicon)
   live all_plans = solutions(@whole)
 
-  live so_far = gleaned_so_far(@whole, @found.value)
+  live so_far = gleaned_so_far(@whole, @saved.found.value)
   live plans = solutions(@so_far)
-  pub live board = Board.restored(@so_far, @saved.value)
+  pub live board = Board.restored(@so_far, @saved.shares.value)
 
   pub live useful_found = useful_count(@so_far)
   pub live useful_in_all = useful_count(@whole)
@@ -187,7 +163,7 @@ pub helper game(day: Day, puzzle: Puzzle) {
     letters = @spelling.trim().upper_ascii()
     if letters.is_empty() { return }
 
-    @found.read_again()
+    @saved.found.read_again()
     tried = outcome_of(@so_far, lexicon, letters)
     if tried is :found(word) { add_found(word) }
     if tried is :found(word) | :known(word) {
@@ -216,8 +192,8 @@ pub helper game(day: Day, puzzle: Puzzle) {
 
   fn add_found(word: Word) {
     // The save may have a share that was left out for want of this word, and it mustn't come back.
-    if @saved.value.any(entry => entry?.word == word) { _ = keep(@board.shares) }
-    add_texts(@found, @found_key, [word])
+    if @saved.shares.value.any(entry => entry?.word == word) { _ = keep(@board.shares) }
+    @saved.found.add([word])
     progress.retry_unsaved_medals()
     put_hint_away()
   }
@@ -298,22 +274,22 @@ pub helper game(day: Day, puzzle: Puzzle) {
     put_hint_away()
 
     // Its shares may use a word that it found while this tab was asleep.
-    @found.read_again()
+    @saved.found.read_again()
   }
 
   // A tab that was asleep may have missed another's moves. If so, it takes those up in place of
   // saving over them, and this returns false.
   fn keep(shares: List<Share?>) -> Bool {
-    seen = copy @saved.value
-    @saved.read_again()
-    if @saved.value != seen { return false }
+    seen = copy @saved.shares.value
+    @saved.shares.read_again()
+    if @saved.shares.value != seen { return false }
 
     // If there isn't room for everything, the medals come first.
     award_medals(Board.restored(@so_far, shares))
 
     // A share only comes back if its word does, so words that couldn't be saved are tried again.
-    if @found.has_failed { add_texts(@found, @found_key, []) }
-    @saved.set(shares)
+    if @saved.found.has_failed { @saved.found.save_again() }
+    @saved.shares.set(shares)
 
     // Fewer shares leave more room.
     progress.retry_unsaved_medals()
