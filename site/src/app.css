@@ -23,8 +23,8 @@ hgroup p { margin: 2px auto 0; max-width: 36rem; color: var(--muted-foreground);
 .spelling { grid-area: spelling }
 .choices { grid-area: choices; display: grid; align-content: start; gap: 10px }
 
-/* Undo, Redo and Clear stay under the pointer. anchor.stet sets the room above and below for that,
-   and the page is placed by the window's whole width, so that a scrollbar moves nothing. */
+/* Undo, Redo and Clear stay under the pointer. scrolling.stet sets the room above and below for
+   that, and the page is placed by the window's whole width, so that a scrollbar moves nothing. */
 @media not all and (max-width: 699px) {
   .page {
     --width: min(100vw - 48px, 1452px);

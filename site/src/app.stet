@@ -6,14 +6,14 @@ import ./days { Day, day_named }
 import ./game { game }
 import ./progress { day_to_resume }
 import ./views/almanac { Almanac }
-import ./views/anchor { anchor }
 import ./views/basket { Basket, Offers }
 import ./views/dial { Dial }
 import ./views/farmers { Farmers }
 import ./views/harvest { Harvest }
 import ./views/help { Help }
 import ./views/hint { ClueNote, HintNote }
-import ./views/speller { Speller, bring_into_sight, is_phone, type_letter }
+import ./views/scrolling
+import ./views/speller { Speller, type_letter }
 import ./views/targets { Targets }
 import ./views/toolbar { Toolbar, carry_out, page_commands }
 import ./views/valley { Valley }
@@ -49,27 +49,13 @@ view Page() {
 view DayScreen(day: Day) {
   live chapter = day.chapter()
   live play = game(day, @chapter.puzzle)
-  live layout = anchor(@play)
+  live scroller = scrolling.scroller(@play)
   var listener = shortcuts.Listener()
-
-  task show_what_comes_next {
-    restart on @play.moves
-
-    if @play.moves == 0 { return }
-    if @play.medal is not none {
-      // The medals are under the basket, which on most screens is below the fold. If a window is
-      // too low for their whole panel, it's the top that shows.
-      Window.scroll_into_view("harvest")
-      Window.scroll_into_view("medals")
-    } else if is_phone() {
-      bring_into_sight()
-    }
-  }
 
   <div
     class="page"
-    style.--room-below="{@layout.room_below}px"
-    style.--room-above="{@layout.room_above}px"
+    style.--room-below="{@scroller.room_below}px"
+    style.--room-above="{@scroller.room_above}px"
     on.keydown={
       if type_letter(@play, event) { return }
       if @listener.press(event, page_commands) is some(order) { carry_out(@play, order) }
@@ -94,7 +80,7 @@ view DayScreen(day: Day) {
       <div class="spring-column">
         <div class="spring">
           <div class="clock"><Dial play={@play}/></div>
-          <div class="tools"><Toolbar play={@play} layout={@layout}/></div>
+          <div class="tools"><Toolbar play={@play} scroller={@scroller}/></div>
         </div>
       </div>
       <div class="spelling"><Speller play={@play}/></div>

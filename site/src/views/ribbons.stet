@@ -2,7 +2,7 @@
 import ../game { game }
 import ../rules/offers { Offer }
 import ./geometry { arc, middle_of, placed_at }
-import ./speller { keep_in_sight }
+import ./scrolling
 
 // The ribbons share the room between the tiles and the pool.
 const outer_edge = 174.0
@@ -37,7 +37,7 @@ view Ribbon(play: game, offer: Offer, radius: F64, lane: F64) {
     on.pointerleave={play.point_at(none)}
     on.click={
       play.give(offer)
-      keep_in_sight(play)
+      scrolling.after_ribbon(play)
     }
   >
     <path class="edge" d={@path} stroke-width={@width}/>

@@ -5,18 +5,17 @@ import ../rules/clock { Hour }
 import ../rules/draft { Letter }
 import ../rules/gift { Gift }
 import ../rules/gleaning { Outcome }
+import ./scrolling
 import ./wording { ends_text }
 
 pub view Speller(play: game) {
-  task open_in_sight { keep_in_sight(play) }
-
   <form
     class="speller"
     id="speller"
     tabindex="-1"
     on.submit={
       play.try_word()
-      bring_into_sight()
+      scrolling.to_dial_and_word()
     }
   >
     <input
@@ -53,7 +52,7 @@ pub view Speller(play: game) {
 
         // The button is now disabled, and the field would keep Hint's key.
         Window.focus("speller")
-        bring_into_sight()
+        scrolling.to_dial_and_word()
       }
     >
       "Give"
@@ -87,7 +86,7 @@ pub fn type_letter(play: game, key: KeyEvent) -> Bool {
 
 fn spell(play: game, letter: Letter) {
   play.add_letter(letter)
-  bring_into_sight()
+  scrolling.to_dial_and_word()
 }
 
 fn follow_field(play: game, text: Str, input: TextEvent) {
@@ -97,21 +96,7 @@ fn follow_field(play: game, text: Str, input: TextEvent) {
   entered = if input.is_composing { "" } else { input.text }
   before_edit = before_caret.strip_suffix(entered) else before_caret
   play.edit_word(text.chars.list(), before_edit.char_count(), before_caret.char_count())
-  bring_into_sight()
-}
-
-// Shares make the farmers' cards taller, which on a phone can push the word off the first screen.
-pub fn keep_in_sight(play: game) {
-  is_under_way = play.board.letters() > 0 and play.medal is none
-  if is_under_way and is_phone() { bring_into_sight() }
-}
-
-pub fn is_phone() -> Bool { Window.matches_media("(max-width: 699px)") }
-
-// If a window is too low for both, it's the word that shows.
-pub fn bring_into_sight() {
-  Window.scroll_into_view("dial")
-  Window.scroll_into_view("speller")
+  scrolling.to_dial_and_word()
 }
 
 // In the field, Enter tries the word and Backspace rubs out. But after a touch, the focus would

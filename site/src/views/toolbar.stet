@@ -3,7 +3,7 @@ import browser
 import icons { Icon }
 import widgets/shortcuts { Command, Listener }
 import ../game { game }
-import ./anchor { anchor }
+import ./scrolling { scroller }
 
 pub type Order = hint | undo | redo | put_down
 
@@ -51,46 +51,31 @@ fn hear_history_key(play: game, key: KeyboardEvent) {
   if not key.repeat { carry_out(play, order) }
 }
 
-// The note is under the basket, which on a small screen is out of sight.
 fn show_hint(play: game) {
   play.ask_for_hint()
-  Window.scroll_into_view("hint")
+  scrolling.to_hint()
 }
 
 fn show_clue(play: game) {
   play.ask_for_clue()
-  Window.scroll_into_view("clue")
+  scrolling.to_clue()
 }
 
-pub view Toolbar(play: game, layout: anchor) {
+pub view Toolbar(play: game, scroller: scroller) {
   <div class="toolbar" on.mount={document.on_keydown(key => hear_history_key(play, key))}>
-    <button
-      disabled={not play.can_undo}
-      on.click={
-        play.undo()
-        layout.hold_toolbar()
-      }
-    >
+    <MoveButton scroller={scroller} disabled={not play.can_undo} on.press={play.undo()}>
       <Icon name={icons.undo_2}/>"Undo"
-    </button>
-    <button
-      disabled={not play.can_redo}
-      on.click={
-        play.redo()
-        layout.hold_toolbar()
-      }
-    >
+    </MoveButton>
+    <MoveButton scroller={scroller} disabled={not play.can_redo} on.press={play.redo()}>
       <Icon name={icons.redo_2}/>"Redo"
-    </button>
-    <button
+    </MoveButton>
+    <MoveButton
+      scroller={scroller}
       disabled={play.board.letters() == 0}
-      on.click={
-        play.start_over()
-        layout.hold_toolbar()
-      }
+      on.press={play.start_over()}
     >
       <Icon name={icons.eraser}/>"Clear"
-    </button>
+    </MoveButton>
     <button disabled={play.medal == :finest} on.click={show_hint(play)}>
       <Icon name={icons.lightbulb}/>"Hint"
     </button>
@@ -98,4 +83,17 @@ pub view Toolbar(play: game, layout: anchor) {
       <button on.click={show_clue(play)}><Icon name={icons.sprout}/>"Clue"</button>
     }
   </div>
+}
+
+// A button that makes a move, and stays under the pointer so that it can be pressed again.
+view MoveButton(scroller: scroller, disabled: Bool, on.press, children: view()) {
+  <button
+    disabled={disabled}
+    on.click={
+      on.press()
+      scroller.hold_toolbar()
+    }
+  >
+    children()
+  </button>
 }
