@@ -1,7 +1,6 @@
 import icons { Icon }
 import router
 import site
-import widgets/shortcuts
 import ./days { Day, day_named }
 import ./game { game }
 import ./progress { day_to_resume }
@@ -12,10 +11,11 @@ import ./views/farmers { Farmers }
 import ./views/harvest { Harvest }
 import ./views/help { Help }
 import ./views/hint { ClueNote, HintNote }
+import ./views/keys
 import ./views/scrolling
-import ./views/speller { Speller, type_letter }
+import ./views/speller { Speller }
 import ./views/targets { Targets }
-import ./views/toolbar { Toolbar, carry_out, page_commands }
+import ./views/toolbar { Toolbar }
 import ./views/valley { Valley }
 import ./views/wording { day_text }
 
@@ -50,16 +50,13 @@ view DayScreen(day: Day) {
   live chapter = day.chapter()
   live play = game(day, @chapter.puzzle)
   live scroller = scrolling.scroller(@play)
-  var listener = shortcuts.Listener()
 
   <div
     class="page"
     style.--room-below="{@scroller.room_below}px"
     style.--room-above="{@scroller.room_above}px"
-    on.keydown={
-      if type_letter(@play, event) { return }
-      if @listener.press(event, page_commands) is some(order) { carry_out(@play, order) }
-    }
+    on.keydown={keys.hear_on_page(@play, event)}
+    on.mount={keys.listen_on_document(@play)}
   >
     <Valley board={@play.board}/>
     <header>

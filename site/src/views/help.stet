@@ -1,8 +1,8 @@
 // The rules of the game, for the player.
 import widgets/shortcuts
 import ./harvest { GleanersMark, MedalMark }
+import ./keys { commands }
 import ./leaflet { Leaflet }
-import ./toolbar { commands }
 
 pub view Help(on.close) {
   <Leaflet title="How to play" on.close={on.close()}>

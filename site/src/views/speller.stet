@@ -72,19 +72,7 @@ pub fn touch_letter(play: game, hour: Hour, click: PointerEvent) {
   go_on_typing(click)
 }
 
-// A letter key begins a word or adds to it wherever the focus is, and so isn't a shortcut. This
-// returns false for any other key. A dialog keeps its keys to itself, so they never come here.
-pub fn type_letter(play: game, key: KeyEvent) -> Bool {
-  if key.in_text_field or key.ctrl or key.meta or key.alt { return false }
-  if key.key.upper_ascii().bytes is not ['A'..='Z'] { return false }
-
-  key.prevent_default()
-  spell(play, :typed(Char(key.key[0])))
-  Window.focus("spelling")
-  true
-}
-
-fn spell(play: game, letter: Letter) {
+pub fn spell(play: game, letter: Letter) {
   play.add_letter(letter)
   scrolling.to_dial_and_word()
 }
