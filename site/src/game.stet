@@ -1,66 +1,56 @@
 // The state of one day's game: the board, and what the player is looking at.
 import extra/undo { History }
 import ./days { Day }
+import ./game/goals { day_goals }
+import ./game/ledger { day_ledger }
 import ./generator/lexicon { lexicon }
 import ./progress
 import ./rules/board { Board }
 import ./rules/clues { Clue, clue_for }
 import ./rules/draft { Letter, edited, rubbed_out, text_of, touched_stretch }
 import ./rules/gift { Fate, Gift }
-import ./rules/gleaner { earns_gleaners_harvest, most_found }
-import ./rules/gleaning { Outcome, fully_gleaned, gleaned_so_far, outcome_of, useful_count }
+import ./rules/gleaner { earns_gleaners_harvest }
+import ./rules/gleaning { Outcome, outcome_of, useful_count }
 import ./rules/hints { Hint, finest_of, hint_for }
 import ./rules/medals { Medal, medal_for }
 import ./rules/offers { Offer, next_in_need, offers_for }
 import ./rules/puzzle { Puzzle, Share }
-import ./rules/solver { most_letters, solutions }
+import ./rules/solver { solutions }
 import ./rules/spelling { Word }
-import ./saves { day_saves }
 
 pub helper game(day: Day, puzzle: Puzzle) {
   var history = History<List<Share?>>.new()
   pub live can_undo = @history.can_undo()
   pub live can_redo = @history.can_redo()
 
-  live saved =
-    day_saves(day, on.other_tabs_move: follow_other_tab(), on.other_tabs_find: put_hint_away())
+  pub live goals = day_goals(puzzle)
 
-  // The puzzle as it would be were every built-in word found, and all the ways to win that.
-  live whole = fully_gleaned(puzzle, lexicon)
-  live all_plans = solutions(@whole)
+  live ledger = day_ledger(
+    day,
+    @goals,
+    on.save_shares: put_notes_away(),
+    on.find: put_hint_away(),
+    on.other_tabs_move: follow_other_tab(),
+  )
 
-  live so_far = gleaned_so_far(@whole, @saved.found.value)
-  live plans = solutions(@so_far)
-  pub live board = Board.restored(@so_far, @saved.shares.value)
+  pub live board = @ledger.board
+  live plans = solutions(@ledger.so_far)
+  pub live useful_found = useful_count(@ledger.so_far)
 
-  pub live useful_found = useful_count(@so_far)
-  pub live useful_in_all = useful_count(@whole)
-
-  pub live best_score = most_letters(solutions(puzzle))
-  pub live medal: Medal? = medal_for(@board, @best_score)
-  pub live is_unbeatable = @board.letters() >= most_letters(@all_plans)
-
-  pub live gleaners_target = most_found(@all_plans, @whole)
-  pub live is_gleaners_harvest = earns_gleaners_harvest(@board, @gleaners_target)
-
-  // The shares and the medals are saved one after the other, so a medal may have been left out.
-  task award_missing_medal { award_medals(@board) }
-
-  fn award_medals(board: Board) {
-    is_gleaned = earns_gleaners_harvest(board, @gleaners_target)
-    progress.award(day, medal_for(board, @best_score), is_gleaned)
-  }
+  pub live medal: Medal? = medal_for(@board, @goals.best_score)
+  pub live is_unbeatable = @board.letters() >= @goals.unbeatable_score
+  pub live is_gleaners_harvest = earns_gleaners_harvest(@board, @goals.gleaners_target)
 
   var wants_hint = false
   pub live aims_for_finest = @medal is not none or progress.medal_of(day) is not none
 
   pub live hint: Hint? = if @wants_hint {
-    hint_for(@board, if @aims_for_finest { finest_of(@plans, @best_score) } else { @plans })
+    hint_for(@board, if @aims_for_finest { finest_of(@plans, @goals.best_score) } else { @plans })
   } else {
     none
   }
 
-  live next_clue: Clue? = clue_for(@so_far, @all_plans, @gleaners_target)
+  live next_clue: Clue? = clue_for(@ledger.so_far, @goals.all_plans, @goals.gleaners_target)
   var asked_clue: Clue? = none
 
   // Once a clue is answered, the next isn't given away unasked, unless it's that none is missing.
@@ -163,9 +153,9 @@ pub helper game(day: Day, puzzle: Puzzle) {
     letters = @spelling.trim().upper_ascii()
     if letters.is_empty() { return }
 
-    @saved.found.read_again()
-    tried = outcome_of(@so_far, lexicon, letters)
-    if tried is :found(word) { add_found(word) }
+    @ledger.catch_up_on_words()
+    tried = outcome_of(@ledger.so_far, lexicon, letters)
+    if tried is :found(word) { @ledger.add_found(word) }
     if tried is :found(word) | :known(word) {
       pick_up(word)
       turn_to_holder(word)
@@ -188,14 +178,6 @@ pub helper game(day: Day, puzzle: Puzzle) {
     share = Share { word: spelled, stretch }
     fate: Fate = if @board.shares == seen { give_share(chosen, share) } else { :overtaken }
     @gift = Gift { farmer: chosen, share, fate }
-  }
-
-  fn add_found(word: Word) {
-    // The save may have a share that was left out for want of this word, and it mustn't come back.
-    if @saved.shares.value.any(entry => entry?.word == word) { _ = keep(@board.shares) }
-    @saved.found.add([word])
-    progress.retry_unsaved_medals()
-    put_hint_away()
   }
 
   fn put_hint_away() { @wants_hint = false }
@@ -232,7 +214,7 @@ pub helper game(day: Day, puzzle: Puzzle) {
   }
 
   pub fn start_over() {
-    if make_move(Board(@so_far)) { move_on(0) }
+    if make_move(Board(@ledger.so_far)) { move_on(0) }
   }
 
   pub fn undo() {
@@ -258,9 +240,11 @@ pub helper game(day: Day, puzzle: Puzzle) {
   pub var moves = 0
 
   fn play_out(shares: List<Share?>) -> Bool {
-    is_made = keep(shares)
-    if is_made { @moves += 1 }
-    is_made
+    if @ledger.catch_up_on_moves() { return false }
+
+    @ledger.save_shares(shares)
+    @moves += 1
+    true
   }
 
   fn move_on(from: Int) {
@@ -272,29 +256,10 @@ pub helper game(day: Day, puzzle: Puzzle) {
   fn follow_other_tab() {
     @history.clear()
     put_hint_away()
-
-    // Its shares may use a word that it found while this tab was asleep.
-    @saved.found.read_again()
   }
 
-  // A tab that was asleep may have missed another's moves. If so, it takes those up in place of
-  // saving over them, and this returns false.
-  fn keep(shares: List<Share?>) -> Bool {
-    seen = copy @saved.shares.value
-    @saved.shares.read_again()
-    if @saved.shares.value != seen { return false }
-
-    // If there isn't room for everything, the medals come first.
-    award_medals(Board.restored(@so_far, shares))
-
-    // A share only comes back if its word does, so words that couldn't be saved are tried again.
-    if @saved.found.has_failed { @saved.found.save_again() }
-    @saved.shares.set(shares)
-
-    // Fewer shares leave more room.
-    progress.retry_unsaved_medals()
+  fn put_notes_away() {
     put_hint_away()
     if @clue == :none_missing { @asked_clue = none }
-    true
   }
 }

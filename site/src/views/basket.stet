@@ -13,7 +13,7 @@ pub view Basket(play: game) {
     <div class="words" id="words" tabindex="-1">
       for word in play.board.puzzle.words { <WordButton play={play} word={word}/> }
     </div>
-    <h3 class="useful">"{play.useful_found} of {play.useful_in_all} useful words found"</h3>
+    <h3 class="useful">"{play.useful_found} of {play.goals.useful_words} useful words found"</h3>
     if not play.board.puzzle.found.is_empty() {
       <div class="words found" role="group" aria-label="Found words">
         for word in play.board.puzzle.found { <WordButton play={play} word={word}/> }

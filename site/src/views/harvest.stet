@@ -19,9 +19,9 @@ pub view Harvest(play: game, day: Day, medal: Medal) {
     <p>
       "Your words have {play.board.letters()} letters. "
       match medal {
-        :watered => "The finest harvest has {play.best_score}. Can you find it?"
+        :watered => "The finest harvest has {play.goals.best_score}. Can you find it?"
         :finest if play.is_unbeatable => "No way of watering everyone has more."
-        :finest => "The basket alone allows {play.best_score}, but the dial’s words can beat yours."
+        :finest => "The basket alone allows {play.goals.best_score}, but the dial’s words can beat yours."
       }
     </p>
     if play.is_gleaners_harvest {

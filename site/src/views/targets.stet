@@ -10,17 +10,18 @@ pub view Targets(play: game) {
   <ul class="targets" aria-label="Targets">
     <li>
       <Icon name={icons.wheat}/>
-      if play.board.letters() > play.best_score {
-        <b>"{@letters} against a target of {play.best_score}"</b>
+      if play.board.letters() > play.goals.best_score {
+        <b>"{@letters} against a target of {play.goals.best_score}"</b>
       } else {
-        <b>"{@letters} of {play.best_score}"</b>
+        <b>"{@letters} of {play.goals.best_score}"</b>
       }
       " " <small>"for the finest harvest"</small>
     </li>
     <li>
       <Icon name={icons.sprout}/>
-      if play.gleaners_target > 0 {
-        <b>"{@found} of {play.gleaners_target}"</b>" "<small>"for the gleaner’s harvest"</small>
+      if play.goals.gleaners_target > 0 {
+        <b>"{@found} of {play.goals.gleaners_target}"</b>" "
+        <small>"for the gleaner’s harvest"</small>
       } else {
         <b>{@found}</b>" "<small>"This day has no gleaner’s harvest."</small>
       }

@@ -31,7 +31,7 @@ pub view Toolbar(play: game, scroller: scroller) {
     <button disabled={play.medal == :finest} on.click={show_hint(play)}>
       <Icon name={icons.lightbulb}/>"Hint"
     </button>
-    if play.gleaners_target > 0 {
+    if play.goals.gleaners_target > 0 {
       <button on.click={show_clue(play)}><Icon name={icons.sprout}/>"Clue"</button>
     }
   </div>
