@@ -91,7 +91,7 @@ view DayScreen(day: Day) {
         <Basket play={@play}/>
         <div aria-live="polite">
           if @play.hint is some(hint) { <HintNote play={@play} hint={hint}/> }
-          if @play.word is none and @play.medal is some(medal) {
+          if @play.hand.word is none and @play.medal is some(medal) {
             <Harvest play={@play} day={day} medal={medal}/>
           } else {
             <Offers play={@play}/>

@@ -2,6 +2,7 @@
 import extra/undo { History }
 import ./days { Day }
 import ./game/goals { day_goals }
+import ./game/hand { players_hand }
 import ./game/ledger { day_ledger }
 import ./generator/lexicon { lexicon }
 import ./progress
@@ -13,10 +14,9 @@ import ./rules/gleaner { earns_gleaners_harvest }
 import ./rules/gleaning { Outcome, outcome_of, useful_count }
 import ./rules/hints { Hint, finest_of, hint_for }
 import ./rules/medals { Medal, medal_for }
-import ./rules/offers { Offer, next_in_need, offers_for }
+import ./rules/offers { Offer }
 import ./rules/puzzle { Puzzle, Share }
 import ./rules/solver { solutions }
-import ./rules/spelling { Word }
 
 pub helper game(day: Day, puzzle: Puzzle) {
   var history = History<List<Share?>>.new()
@@ -41,6 +41,8 @@ pub helper game(day: Day, puzzle: Puzzle) {
   pub live is_unbeatable = @board.letters() >= @goals.unbeatable_score
   pub live is_gleaners_harvest = earns_gleaners_harvest(@board, @goals.gleaners_target)
 
+  pub live hand = players_hand(@ledger)
+
   var wants_hint = false
   pub live aims_for_finest = @medal is not none or progress.medal_of(day) is not none
 
@@ -64,76 +66,6 @@ pub helper game(day: Day, puzzle: Puzzle) {
 
   pub fn ask_for_clue() { @asked_clue = @next_clue }
 
-  // The farmer who gets the next share, and the word whose stretches are on offer.
-  pub var farmer: Int = next_in_need(@board, 0) else 0
-  pub var word: Word? = none
-
-  pub live offers: List<Offer> = if @word is some(word) {
-    offers_for(@board, @farmer, word)
-  } else {
-    []
-  }
-
-  // The word and the offer that the pointer or the focus is on. The dial shows them in passing.
-  var glanced_word: Word? = none
-  var pointed_share: Share? = none
-
-  // A word that has been given out is judged for its holder, since picking it leads to them.
-  pub live drawn_offers: List<Offer> = if @glanced_word is some(word) {
-    offers_for(@board, @board.holder_of(word) else @farmer, word)
-  } else {
-    @offers
-  }
-
-  // An offer can go while it's pointed at, so the preview only counts if it's still open.
-  pub live preview: Share? =
-    @offers.first_where(offer => offer.share == @pointed_share and offer.refusal is none)?.share
-
-  pub live previewed_board = if @preview is some(share) {
-    @board.after_giving(@farmer, share)
-  } else {
-    @board
-  }
-
-  // The pointer and the focus may be on different things, and the dial follows the later one.
-  pub fn glance_at(word: Word?) {
-    @glanced_word = word
-    if word is not none { @pointed_share = none }
-  }
-
-  pub fn point_at(share: Share?) {
-    @pointed_share = share
-    if share is some(pointed) and @glanced_word != pointed.word { @glanced_word = none }
-  }
-
-  // A word that's in hand stays there, so that it can be tried on one farmer after another.
-  pub fn choose_farmer(farmer: Int) {
-    @farmer = farmer
-    if @word is some(word) and @board.holder_of(word) is not none { @word = none }
-  }
-
-  // A word that has been given out leads to its farmer, who may move to another of its stretches.
-  pub fn choose_word(word: Word) {
-    pick_up(if @word == word { none } else { word })
-    turn_to_holder(word)
-  }
-
-  fn turn_to_holder(word: Word) {
-    if @board.holder_of(word) is some(holder) { @farmer = holder }
-  }
-
-  // The offers that go aren't told that the pointer has left them.
-  fn pick_up(word: Word?) {
-    @word = word
-    @glanced_word = none
-    @pointed_share = none
-  }
-
-  pub fn put_down() {
-    @word = none
-    @pointed_share = none
-  }
-
   // The word so far, and what came of the last one that was tried, and of giving it.
   pub var draft = List<Letter>()
   pub live spelling = text_of(@draft, puzzle.dial)
@@ -156,10 +88,7 @@ pub helper game(day: Day, puzzle: Puzzle) {
     @ledger.catch_up_on_words()
     tried = outcome_of(@ledger.so_far, lexicon, letters)
     if tried is :found(word) { @ledger.add_found(word) }
-    if tried is :found(word) | :known(word) {
-      pick_up(word)
-      turn_to_holder(word)
-    }
+    if tried is :found(word) | :known(word) { @hand.pick_up(word, @hand.farmer_for(word)) }
 
     @outcome = tried
     @gift = none
@@ -168,12 +97,12 @@ pub helper game(day: Day, puzzle: Puzzle) {
 
   pub fn give_word() {
     stretch = touched_stretch(@draft) else return
-    (chosen, seen) = (@farmer, copy @board.shares)
+    (chosen, seen) = (@hand.farmer, copy @board.shares)
     try_word()
     some(:found(spelled) | :known(spelled)) = copy @outcome else return
 
     // Trying a word turns to its holder, whose share the next Give would then replace.
-    if @farmer != chosen { choose_farmer(chosen) }
+    if @hand.farmer != chosen { @hand.choose_farmer(chosen) }
 
     share = Share { word: spelled, stretch }
     fate: Fate = if @board.shares == seen { give_share(chosen, share) } else { :overtaken }
@@ -184,14 +113,11 @@ pub helper game(day: Day, puzzle: Puzzle) {
 
   pub fn ask_for_hint() {
     @wants_hint = true
-    put_down()
+    @hand.put_down()
     advice = copy (@hint else return)
     match advice {
-      :try_share(farmer, share) => {
-        @farmer = farmer
-        pick_up(share.word)
-      }
-      :take_back(farmer) => @farmer = farmer
+      :try_share(farmer, share) => @hand.pick_up(share.word, farmer)
+      :take_back(farmer) => @hand.choose_farmer(farmer)
     }
   }
 
@@ -203,18 +129,18 @@ pub helper game(day: Day, puzzle: Puzzle) {
     changed.give(farmer, share) catch refusal { return :refused(refusal) }
     if not make_move(changed) { return :overtaken }
 
-    move_on(farmer)
+    @hand.move_on(farmer)
     :given
   }
 
   pub fn take_back(farmer: Int) {
     var changed = copy @board
     changed.take_back(farmer)
-    if make_move(changed) { choose_farmer(farmer) }
+    if make_move(changed) { @hand.choose_farmer(farmer) }
   }
 
   pub fn start_over() {
-    if make_move(Board(@ledger.so_far)) { move_on(0) }
+    if make_move(Board(@ledger.so_far)) { @hand.move_on(0) }
   }
 
   pub fn undo() {
@@ -233,7 +159,7 @@ pub helper game(day: Day, puzzle: Puzzle) {
   }
 
   fn return_to(shares: List<Share?>) {
-    if play_out(shares) { move_on(0) }
+    if play_out(shares) { @hand.move_on(0) }
   }
 
   // How many moves have been made in this tab, including Undo and Redo.
@@ -245,11 +171,6 @@ pub helper game(day: Day, puzzle: Puzzle) {
     @ledger.save_shares(shares)
     @moves += 1
     true
-  }
-
-  fn move_on(from: Int) {
-    put_down()
-    @farmer = next_in_need(@board, from) else @farmer
   }
 
   // After another tab has played, Undo here would erase its moves, and a hint would be unasked for.

@@ -8,7 +8,9 @@ pub view Basket(play: game) {
   <section class="panel">
     <h2>
       "A word for "
-      <span class="name color-{play.farmer}">{play.board.puzzle.farmers[play.farmer].name}</span>
+      <span class="name color-{play.hand.farmer}">
+        {play.board.puzzle.farmers[play.hand.farmer].name}
+      </span>
     </h2>
     <div class="words" id="words" tabindex="-1">
       for word in play.board.puzzle.words { <WordButton play={play} word={word}/> }
@@ -26,24 +28,24 @@ view WordButton(play: game, word: Word) {
   live holder = play.board.holder_of(word)
 
   <button
-    class="plain word color-{@holder else play.farmer}"
+    class="plain word color-{@holder else play.hand.farmer}"
     class.given={@holder is not none}
-    class.crowded-out={@holder is none and not has_room_for(play.board, play.farmer, word)}
-    aria-pressed={play.word == word}
-    on.pointerenter={if not event.touch { play.glance_at(word) }}
-    on.pointerleave={play.glance_at(none)}
-    on.click={play.choose_word(word)}
+    class.crowded-out={@holder is none and not has_room_for(play.board, play.hand.farmer, word)}
+    aria-pressed={play.hand.word == word}
+    on.pointerenter={if not event.touch { play.hand.glance_at(word) }}
+    on.pointerleave={play.hand.glance_at(none)}
+    on.click={play.hand.choose_word(word)}
   >
     {word}
   </button>
 }
 
 pub view Offers(play: game) {
-  if play.word is some(word) {
+  if play.hand.word is some(word) {
     <section class="panel">
-      <h2>"{word} fits {play.offers.size.with_noun("way", "ways")}"</h2>
+      <h2>"{word} fits {play.hand.offers.size.with_noun("way", "ways")}"</h2>
       <div class="offers">
-        for offer in play.offers key (offer.share.stretch.first, offer.share.stretch.last) {
+        for offer in play.hand.offers key (offer.share.stretch.first, offer.share.stretch.last) {
           <OfferButton play={play} offer={offer}/>
         }
       </div>
@@ -62,10 +64,10 @@ view OfferButton(play: game, offer: Offer) {
     class="plain offer color-{offer.farmer}"
     class.suits={offer.refusal is none and offer.health == :thriving}
     disabled={offer.refusal is not none}
-    on.pointerenter={play.point_at(offer.share)}
-    on.pointerleave={play.point_at(none)}
-    on.focus={play.point_at(offer.share)}
-    on.blur={play.point_at(none)}
+    on.pointerenter={play.hand.point_at(offer.share)}
+    on.pointerleave={play.hand.point_at(none)}
+    on.focus={play.hand.point_at(offer.share)}
+    on.blur={play.hand.point_at(none)}
     on.click={
       play.give(offer)
       Window.focus("words")

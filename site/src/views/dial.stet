@@ -25,7 +25,7 @@ pub view Dial(play: game) {
       <Stream play={play} farmer={farmer} stretch={share.stretch} key={share}/>
     }
     <Ribbons play={play}/>
-    if play.preview is some(share) {
+    if play.hand.preview is some(share) {
       <Pool hours={share.stretch.hours()} caption="hours"/>
     } else {
       <Pool hours={play.board.spare_hours()} caption="spare"/>
@@ -37,8 +37,8 @@ pub view Dial(play: game) {
 // marked in gold while it supplies a letter of the word so far.
 view Tile(play: game, hour: Hour) {
   live dial = play.board.puzzle.dial
-  live owner = play.previewed_board.owner_of(hour)
-  live share = if @owner is some(owner) { play.previewed_board.shares[owner] } else { none }
+  live owner = play.hand.previewed_board.owner_of(hour)
+  live share = if @owner is some(owner) { play.hand.previewed_board.shares[owner] } else { none }
 
   // From the keyboard, a word is typed, and its hours are picked from the list of offers.
   <g
@@ -72,7 +72,7 @@ view Stream(play: game, farmer: Int, stretch: Stretch) {
   live baseline = if @is_low { arc(channel_radius, @to - 0.24, @from + 0.24) } else { @path }
 
   // The farmer's card does the same as this click, for the keyboard.
-  <g class="stream color-{farmer}" role="presentation" on.click={play.choose_farmer(farmer)}>
+  <g class="stream color-{farmer}" role="presentation" on.click={play.hand.choose_farmer(farmer)}>
     <path class="flow-line" d={@path} pathLength="1"/>
     if play.medal is not none {
       <g class="current">

@@ -12,7 +12,7 @@ pub view Farmers(play: game) {
 
 view FarmerCard(play: game, index: Int) {
   live farmer = play.board.puzzle.farmers[index]
-  live is_chosen = play.farmer == index
+  live is_chosen = play.hand.farmer == index
 
   <li class="farmer color-{index}" class.chosen={@is_chosen}>
     <button
@@ -20,7 +20,7 @@ view FarmerCard(play: game, index: Int) {
       aria-label={@farmer.name}
       aria-describedby="need-{index} getting-{index}"
       aria-pressed={@is_chosen}
-      on.click={play.choose_farmer(index)}
+      on.click={play.hand.choose_farmer(index)}
     >
       <span class="picture"><Plot crop={@farmer.crop} health={play.board.health_of(index)}/></span>
       <span class="title">

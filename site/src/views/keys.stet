@@ -71,6 +71,6 @@ fn carry_out(play: game, order: Order) {
     :hint => show_hint(play)
     :undo => play.undo()
     :redo => play.redo()
-    :put_down => play.put_down()
+    :put_down => play.hand.put_down()
   }
 }

@@ -11,9 +11,9 @@ const widest_lane = 34.0
 const widest_gap = 4.0
 
 pub view Ribbons(play: game) {
-  live lane = min(widest_lane, room / F64(max(play.drawn_offers.size, 1)))
+  live lane = min(widest_lane, room / F64(max(play.hand.drawn_offers.size, 1)))
 
-  for i, offer in play.drawn_offers key i {
+  for i, offer in play.hand.drawn_offers key i {
     <Ribbon play={play} offer={offer} radius={outer_edge - @lane * (F64(i) + 0.5)} lane={@lane}/>
   }
 }
@@ -32,9 +32,9 @@ view Ribbon(play: game, offer: Offer, radius: F64, lane: F64) {
     role="presentation"
     class.suits={offer.health == :thriving}
     class.refused={offer.refusal is not none}
-    class.pointed={play.preview == offer.share}
-    on.pointerenter={play.point_at(offer.share)}
-    on.pointerleave={play.point_at(none)}
+    class.pointed={play.hand.preview == offer.share}
+    on.pointerenter={play.hand.point_at(offer.share)}
+    on.pointerleave={play.hand.point_at(none)}
     on.click={
       play.give(offer)
       scrolling.after_ribbon(play)
