@@ -84,13 +84,13 @@ view DayScreen(day: Day) {
       <div class="choices">
         <div>
           <div aria-live="polite">
-            if @play.clue is some(clue) { <ClueNote clue={clue}/> }
+            if @play.notes.clue is some(clue) { <ClueNote clue={clue}/> }
           </div>
           <Targets play={@play}/>
         </div>
         <Basket play={@play}/>
         <div aria-live="polite">
-          if @play.hint is some(hint) { <HintNote play={@play} hint={hint}/> }
+          if @play.notes.hint is some(hint) { <HintNote play={@play} hint={hint}/> }
           if @play.hand.word is none and @play.medal is some(medal) {
             <Harvest play={@play} day={day} medal={medal}/>
           } else {

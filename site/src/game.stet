@@ -4,19 +4,16 @@ import ./days { Day }
 import ./game/goals { day_goals }
 import ./game/hand { players_hand }
 import ./game/ledger { day_ledger }
+import ./game/notes { day_notes }
 import ./generator/lexicon { lexicon }
-import ./progress
 import ./rules/board { Board }
-import ./rules/clues { Clue, clue_for }
 import ./rules/draft { Letter, edited, rubbed_out, text_of, touched_stretch }
 import ./rules/gift { Fate, Gift }
 import ./rules/gleaner { earns_gleaners_harvest }
 import ./rules/gleaning { Outcome, outcome_of, useful_count }
-import ./rules/hints { Hint, finest_of, hint_for }
 import ./rules/medals { Medal, medal_for }
 import ./rules/offers { Offer }
 import ./rules/puzzle { Puzzle, Share }
-import ./rules/solver { solutions }
 
 pub helper game(day: Day, puzzle: Puzzle) {
   var history = History<List<Share?>>.new()
@@ -28,13 +25,12 @@ pub helper game(day: Day, puzzle: Puzzle) {
   live ledger = day_ledger(
     day,
     @goals,
-    on.save_shares: put_notes_away(),
-    on.find: put_hint_away(),
+    on.save_shares: @notes.follow_move(),
+    on.find: @notes.put_hint_away(),
     on.other_tabs_move: follow_other_tab(),
   )
 
   pub live board = @ledger.board
-  live plans = solutions(@ledger.so_far)
   pub live useful_found = useful_count(@ledger.so_far)
 
   pub live medal: Medal? = medal_for(@board, @goals.best_score)
@@ -42,29 +38,7 @@ pub helper game(day: Day, puzzle: Puzzle) {
   pub live is_gleaners_harvest = earns_gleaners_harvest(@board, @goals.gleaners_target)
 
   pub live hand = players_hand(@ledger)
-
-  var wants_hint = false
-  pub live aims_for_finest = @medal is not none or progress.medal_of(day) is not none
-
-  pub live hint: Hint? = if @wants_hint {
-    hint_for(@board, if @aims_for_finest { finest_of(@plans, @goals.best_score) } else { @plans })
-  } else {
-    none
-  }
-
-  live next_clue: Clue? = clue_for(@ledger.so_far, @goals.all_plans, @goals.gleaners_target)
-  var asked_clue: Clue? = none
-
-  // Once a clue is answered, the next isn't given away unasked, unless it's that none is missing.
-  pub live clue: Clue? = if @asked_clue is none {
-    none
-  } else if @next_clue == @asked_clue or @next_clue == :none_missing {
-    @next_clue
-  } else {
-    none
-  }
-
-  pub fn ask_for_clue() { @asked_clue = @next_clue }
+  pub live notes = day_notes(day, @goals, @ledger, @hand)
 
   // The word so far, and what came of the last one that was tried, and of giving it.
   pub var draft = List<Letter>()
@@ -107,18 +81,6 @@ pub helper game(day: Day, puzzle: Puzzle) {
     share = Share { word: spelled, stretch }
     fate: Fate = if @board.shares == seen { give_share(chosen, share) } else { :overtaken }
     @gift = Gift { farmer: chosen, share, fate }
-  }
-
-  fn put_hint_away() { @wants_hint = false }
-
-  pub fn ask_for_hint() {
-    @wants_hint = true
-    @hand.put_down()
-    advice = copy (@hint else return)
-    match advice {
-      :try_share(farmer, share) => @hand.pick_up(share.word, farmer)
-      :take_back(farmer) => @hand.choose_farmer(farmer)
-    }
   }
 
   // The list of offers already says why a stretch is refused.
@@ -176,11 +138,6 @@ pub helper game(day: Day, puzzle: Puzzle) {
   // After another tab has played, Undo here would erase its moves, and a hint would be unasked for.
   fn follow_other_tab() {
     @history.clear()
-    put_hint_away()
-  }
-
-  fn put_notes_away() {
-    put_hint_away()
-    if @clue == :none_missing { @asked_clue = none }
+    @notes.put_hint_away()
   }
 }

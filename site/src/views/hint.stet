@@ -6,7 +6,7 @@ import ./wording { ends_text }
 
 pub view HintNote(play: game, hint: Hint) {
   live farmers = play.board.puzzle.farmers
-  live aim = if play.aims_for_finest { "reach the finest harvest" } else { "water everyone" }
+  live aim = if play.notes.aims_for_finest { "reach the finest harvest" } else { "water everyone" }
 
   <p class="hint" id="hint">
     match hint {

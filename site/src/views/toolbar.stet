@@ -4,12 +4,12 @@ import ../game { game }
 import ./scrolling { scroller }
 
 pub fn show_hint(play: game) {
-  play.ask_for_hint()
+  play.notes.ask_for_hint()
   scrolling.to_hint()
 }
 
 fn show_clue(play: game) {
-  play.ask_for_clue()
+  play.notes.ask_for_clue()
   scrolling.to_clue()
 }
 
