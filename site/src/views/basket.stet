@@ -69,7 +69,7 @@ view OfferButton(play: game, offer: Offer) {
     on.focus={play.hand.point_at(offer.share)}
     on.blur={play.hand.point_at(none)}
     on.click={
-      play.give(offer)
+      play.moves.give_offer(offer)
       Window.focus("words")
     }
   >

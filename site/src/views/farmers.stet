@@ -45,7 +45,7 @@ view FarmerCard(play: game, index: Int) {
       <button
         class="ghost icon small take-back"
         aria-label="Take back {@farmer.name}’s word"
-        on.click={play.take_back(index)}
+        on.click={play.moves.take_back(index)}
       >
         <Icon name={icons.x}/>
       </button>

@@ -69,8 +69,8 @@ fn order_for(key: KeyEvent, among: [Command<Order>]) -> Order? {
 fn carry_out(play: game, order: Order) {
   match order {
     :hint => show_hint(play)
-    :undo => play.undo()
-    :redo => play.redo()
+    :undo => play.moves.undo()
+    :redo => play.moves.redo()
     :put_down => play.hand.put_down()
   }
 }

@@ -36,7 +36,7 @@ view Ribbon(play: game, offer: Offer, radius: F64, lane: F64) {
     on.pointerenter={play.hand.point_at(offer.share)}
     on.pointerleave={play.hand.point_at(none)}
     on.click={
-      play.give(offer)
+      play.moves.give_offer(offer)
       scrolling.after_ribbon(play)
     }
   >

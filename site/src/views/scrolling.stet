@@ -8,9 +8,9 @@ pub helper scroller(play: game) {
   task follow_opening { to_day_under_way(play) }
 
   task follow_moves {
-    restart on play.moves
+    restart on play.moves.count
 
-    if play.moves == 0 { return }
+    if play.moves.count == 0 { return }
     if play.medal is not none { to_medals() } else if is_phone() { to_dial_and_word() }
   }
 
@@ -19,7 +19,7 @@ pub helper scroller(play: game) {
   var held_scroll = 0
 
   // The next move gives the room back, so that it doesn't pile up.
-  live scroll = if @held_move == play.moves { @held_scroll } else { 0 }
+  live scroll = if @held_move == play.moves.count { @held_scroll } else { 0 }
   pub live room_below = max(@scroll, 0)
   pub live room_above = max(-@scroll, 0)
 
@@ -37,7 +37,7 @@ pub helper scroller(play: game) {
 
     // The spring may be stuck to the window's top, but its column always moves with the page.
     distance = top_of(".spring-column") - top_of("html") - place
-    @held_move = play.moves
+    @held_move = play.moves.count
     @held_scroll = distance.round().to_int() else panic("a length is finite")
     Window.scroll("html", 0, @room_below)
   }

@@ -15,16 +15,16 @@ fn show_clue(play: game) {
 
 pub view Toolbar(play: game, scroller: scroller) {
   <div class="toolbar">
-    <MoveButton scroller={scroller} disabled={not play.can_undo} on.press={play.undo()}>
+    <MoveButton scroller={scroller} disabled={not play.moves.can_undo} on.press={play.moves.undo()}>
       <Icon name={icons.undo_2}/>"Undo"
     </MoveButton>
-    <MoveButton scroller={scroller} disabled={not play.can_redo} on.press={play.redo()}>
+    <MoveButton scroller={scroller} disabled={not play.moves.can_redo} on.press={play.moves.redo()}>
       <Icon name={icons.redo_2}/>"Redo"
     </MoveButton>
     <MoveButton
       scroller={scroller}
       disabled={play.board.letters() == 0}
-      on.press={play.start_over()}
+      on.press={play.moves.clear()}
     >
       <Icon name={icons.eraser}/>"Clear"
     </MoveButton>
