@@ -47,7 +47,7 @@ view Tile(play: game, hour: Hour) {
     class.night={is_night(hour)}
     class.owned={@owner is not none}
     class.spelled={@share is some(share) and share.letter_hours(@dial).has(hour)}
-    class.touched={play.draft.has(:touched(hour))}
+    class.touched={play.field.draft.has(:touched(hour))}
     on.click={touch_letter(play, hour, event)}
   >
     <path d={band(180.0, 256.0, F64(hour), F64(hour + 1))}/>

@@ -40,7 +40,7 @@ fn is_letter_for_word(key: KeyEvent) -> Bool {
 pub fn listen_on_document(play: game) { document.on_keydown(key => hear_on_document(play, key)) }
 
 fn hear_on_document(play: game, key: KeyboardEvent) {
-  is_editing = key.in_text_field and not play.draft.is_empty()
+  is_editing = key.in_text_field and not play.field.draft.is_empty()
   if is_editing or document.query_selector("dialog[open]") is not none { return }
 
   // This leaves out that the key may be in a field, where a Listener would ignore it.

@@ -14,7 +14,7 @@ pub view Speller(play: game) {
     id="speller"
     tabindex="-1"
     on.submit={
-      play.try_word()
+      play.field.try_word()
       scrolling.to_dial_and_word()
     }
   >
@@ -26,7 +26,7 @@ pub view Speller(play: game) {
       autocapitalize="characters"
       autocorrect="off"
       spellcheck="false"
-      value={play.spelling}
+      value={play.field.text}
       on.input={follow_field(play, value, event)}
     />
     <button
@@ -34,7 +34,7 @@ pub view Speller(play: game) {
       class="icon rub-out"
       aria-label="Rub out the last letter"
       on.click={
-        play.rub_out()
+        play.field.rub_out()
 
         // Someone who pressed it by key may press again, and in the field Enter would try the word.
         if event.click_count > 0 { go_on_typing(event) }
@@ -46,9 +46,9 @@ pub view Speller(play: game) {
     <button
       type="button"
       class="primary"
-      disabled={not play.can_give}
+      disabled={not play.field.can_give}
       on.click={
-        play.give_word()
+        play.field.give_word()
 
         // The button is now disabled, and the field would keep Hint's key.
         Window.focus("speller")
@@ -58,10 +58,10 @@ pub view Speller(play: game) {
       "Give"
     </button>
     <div class="reply" aria-live="polite">
-      if play.gift is some(gift) {
-        if gift.is_still_true(play.board) { {gift_text(play, gift)} }
-      } else if play.outcome is some(outcome) {
-        {reply_text(play, outcome)}
+      match play.field.reply {
+        some(:outcome(outcome)) => "{outcome_text(play, outcome)}"
+        some(:gift(gift)) if gift.is_still_true(play.board) => "{gift_text(play, gift)}"
+        else => {}
       }
     </div>
   </form>
@@ -73,7 +73,7 @@ pub fn touch_letter(play: game, hour: Hour, click: PointerEvent) {
 }
 
 pub fn spell(play: game, letter: Letter) {
-  play.add_letter(letter)
+  play.field.add_letter(letter)
   scrolling.to_dial_and_word()
 }
 
@@ -83,7 +83,7 @@ fn follow_field(play: game, text: Str, input: TextEvent) {
   // A phone's keyboard sends the whole word that it's composing, and not just what's new in it.
   entered = if input.is_composing { "" } else { input.text }
   before_edit = before_caret.strip_suffix(entered) else before_caret
-  play.edit_word(text.chars.list(), before_edit.char_count(), before_caret.char_count())
+  play.field.edit_word(text.chars.list(), before_edit.char_count(), before_caret.char_count())
   scrolling.to_dial_and_word()
 }
 
@@ -93,7 +93,7 @@ fn go_on_typing(click: PointerEvent) {
   if not click.touch and not click.pen { Window.focus("spelling") }
 }
 
-fn reply_text(play: game, outcome: Outcome) -> Text {
+fn outcome_text(play: game, outcome: Outcome) -> Text {
   match outcome {
     :known(word) if play.board.puzzle.words.has(word) => "{word} is in the basket."
     :known(word) => "You’ve already found {word}."
@@ -106,7 +106,7 @@ fn reply_text(play: game, outcome: Outcome) -> Text {
 fn gift_text(play: game, gift: Gift) -> Text {
   farmers = play.board.puzzle.farmers
   (word, ends) = (gift.share.word, ends_text(gift.share.stretch))
-  subject = if play.outcome is some(:found(_)) { "You found {word}, but it" } else { "{word}" }
+  subject = if gift.is_new_word { "You found {word}, but it" } else { "{word}" }
   match gift.fate {
     :given => "{farmers[gift.farmer].name} has {word}, from {ends}."
     :refused(:not_on_offer) => "{subject} doesn’t fit from {ends}."
