@@ -54,7 +54,7 @@ test "every date of 2027 has a puzzle of its own, which can be solved and never 
 }
 
 // Swapping one word for another might show only on a date in some other year.
-test "the words that puzzles are made from never change" {
+test "the built-in words never change" {
   expect fingerprint(lexicon.map(word => "{word}")) == "994fb1a857d819c8"
 }
 

@@ -6,7 +6,7 @@ import ./game/hand { players_hand }
 import ./game/ledger { day_ledger }
 import ./game/moves { players_moves }
 import ./game/notes { day_notes }
-import ./rules/gleaner { earns_gleaners_harvest }
+import ./rules/gleaners_harvest { earns_gleaners_harvest }
 import ./rules/gleaning { useful_count }
 import ./rules/medals { Medal, medal_for }
 import ./rules/puzzle { Puzzle }

@@ -1,6 +1,6 @@
 // What a day's puzzle allows, whatever the player has done.
 import ../generator/lexicon { lexicon }
-import ../rules/gleaner { most_found }
+import ../rules/gleaners_harvest { most_found }
 import ../rules/gleaning { fully_gleaned, useful_count }
 import ../rules/puzzle { Puzzle }
 import ../rules/solver { most_letters, solutions }

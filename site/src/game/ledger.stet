@@ -2,7 +2,7 @@
 import ../days { Day }
 import ../progress
 import ../rules/board { Board }
-import ../rules/gleaner { earns_gleaners_harvest }
+import ../rules/gleaners_harvest { earns_gleaners_harvest }
 import ../rules/gleaning { gleaned_so_far }
 import ../rules/medals { medal_for }
 import ../rules/puzzle { Share }

@@ -12,7 +12,7 @@ import ./lexicon { lexicon }
 // Three crops can nearly fill a day, and the page has colors for five farmers.
 pub type FarmerCount = Int where 3 <= it <= 5
 
-const drafts = 8
+const candidate_count = 8
 const most_spare_hours = 4
 const most_solutions = 6
 const words_per_farmer = 3
@@ -27,9 +27,9 @@ pub fn generate(seed: Int, farmer_count: FarmerCount) -> Puzzle {
 
   var rng = random.new(seed)
   var puzzles = List<Puzzle>()
-  for _ in 0..drafts { puzzles.push(draft(edit rng, farmer_count)) }
+  for _ in 0..candidate_count { puzzles.push(candidate(edit rng, farmer_count)) }
 
-  puzzles.max_by(puzzle => interest(puzzle)) else panic("there's always a draft")
+  puzzles.max_by(puzzle => interest(puzzle)) else panic("there's always a candidate")
 }
 
 // A good puzzle is easy to read, has a plain solution and a finer one, and has many words that look
@@ -42,7 +42,7 @@ fn interest(puzzle: Puzzle) -> (Bool, Bool, Int) {
   (is_readable, plans.any(plan => letters_in(plan) < best), tempting.sum(word => word.size))
 }
 
-fn draft(edit rng: Rng, farmer_count: FarmerCount) -> Puzzle {
+fn candidate(edit rng: Rng, farmer_count: FarmerCount) -> Puzzle {
   (crops, stretches) = divide_day(edit rng, farmer_count)
   lettering = letter_dial(edit rng, stretches)
   var puzzle = Puzzle { dial: lettering.dial, farmers: growers_of(crops), words: lettering.planted }

@@ -1,4 +1,5 @@
-// The words that new puzzles are made from. Any change to them changes every date's puzzle.
+// The built-in words. New puzzles are made from them, and they're the only words that can be found.
+// So any change to them changes every date's puzzle, and can change any day's gleaner's target.
 import ../rules/spelling { Word }
 
 const word_file: Str = embed "words.txt"

@@ -1,7 +1,7 @@
 // A pointer to a word that the gleaner's harvest needs. It has no room for the word itself.
 import ./board { Board }
 import ./clock { Hour }
-import ./gleaner { earns_gleaners_harvest, found_in }
+import ./gleaners_harvest { earns_gleaners_harvest, found_in }
 import ./puzzle { Puzzle, Share }
 import ./solver { a_won_board_is_a_solution, follows, solutions }
 

@@ -1,5 +1,5 @@
 import ../generator/lexicon { lexicon }
-import ./gleaner { most_found }
+import ./gleaners_harvest { most_found }
 import ./gleaning { fully_gleaned, gleaned_so_far }
 import ./season { chapters }
 import ./solver { solutions }

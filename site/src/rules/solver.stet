@@ -23,20 +23,20 @@ pub fn solutions(puzzle: Puzzle) -> List<List<Share>> {
     result.has(plan) == waters(puzzle, plan, puzzle.farmers.size)
   }
 
-  offers = all_offers(puzzle)
+  shares = possible_shares(puzzle)
   var plans: List<List<Share>> = [[]]
   for count, farmer in puzzle.farmers {
     // The plans so far are all the ways to water the farmers so far.
     invariant every plan: List<Share> { plans.has(plan) == waters(puzzle, plan, count) }
 
-    suitable = offers.filter(share => farmer.crop.health_on(share.stretch) == :thriving)
+    suitable = shares.filter(share => farmer.crop.health_on(share.stretch) == :thriving)
     plans = extended(plans, suitable)
   }
 
   plans
 }
 
-fn all_offers(puzzle: Puzzle) -> List<Share> {
+fn possible_shares(puzzle: Puzzle) -> List<Share> {
   claim every share: Share { result.has(share) == is_on_offer(puzzle, share) }
 
   shares_of(puzzle.dial, puzzle.words) + shares_of(puzzle.dial, puzzle.found)

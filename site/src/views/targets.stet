@@ -1,7 +1,7 @@
 // The board's letters and found words, against what the two harvests ask for.
 import icons { Icon }
 import ../game { game }
-import ../rules/gleaner { found_on }
+import ../rules/gleaners_harvest { found_on }
 
 pub view Targets(play: game) {
   live letters = play.board.letters().with_noun("letter", "letters")

@@ -1,4 +1,4 @@
-// The gleaner's harvest. `whole` is always the day's fully gleaned puzzle.
+// The medal for winning with the most found words. `whole` is the day's fully gleaned puzzle.
 import ./board { Board }
 import ./puzzle { Puzzle, Share }
 import ./solver { a_solution_wins, a_won_board_is_a_solution, follows, solutions }
@@ -14,8 +14,9 @@ pub fn found_on(board: Board) -> Int {
   board.shares.count(entry => entry is some(share) and not board.puzzle.words.has(share.word))
 }
 
-pub fn found_in(plan: [Share], whole: Puzzle) -> Int {
-  plan.count(share => not whole.words.has(share.word))
+// The same for a plan. Only the puzzle's basket matters, and not what has been found in it.
+pub fn found_in(plan: [Share], puzzle: Puzzle) -> Int {
+  plan.count(share => not puzzle.words.has(share.word))
 }
 
 // The most found words that any of these solutions has. A day has no medal if that's 0.
