@@ -14,7 +14,10 @@ pub helper day_notes(day: Day, goals: day_goals, ledger: day_ledger, hand: playe
   pub live aims_for_finest = ledger.board.is_solved() or progress.medal_of(day) is not none
 
   pub live hint: Hint? = if @wants_hint {
-    hint_for(ledger.board, if @aims_for_finest { finest_of(@plans, goals.best_score) } else { @plans })
+    hint_for(
+      ledger.board,
+      if @aims_for_finest { finest_of(@plans, goals.best_score) } else { @plans },
+    )
   } else {
     none
   }
